@@ -1,0 +1,23 @@
+// The week's five meetings. Each is longer than the last, and its window's edge slides faster.
+import ./bounce { Axis, Bounce, Span }
+
+pub const steps_per_second = 24
+
+// `length` is in steps, and `pace` is the steps that the edge takes to slide by one.
+pub table Meeting | day: Str | title: Str            | length: Int | pace: Int | across: Span | down: Span {
+  monday          | "Mon"    | "Quick stand-up"      | 720         | 16        | 54           | 26
+  tuesday         | "Tue"    | "Budget review"       | 900         | 14        | 58           | 28
+  wednesday       | "Wed"    | "Roadmap sync"        | 1080        | 12        | 69           | 33
+  thursday        | "Thu"    | "Compliance training" | 1200        | 10        | 75           | 35
+  friday          | "Fri"    | "All hands"           | 1440        | 8         | 76           | 36
+}
+
+pub fn Meeting.following(self) -> Meeting? { Meeting.all.get(Int(self) + 1) }
+
+// Where the shape is when the room opens. From here it can't reach a corner without help.
+pub fn Meeting.opening(self) -> Bounce {
+  Bounce {
+    across: Axis { span: @across, position: 18, heading: :forward },
+    down: Axis { span: @down, position: 11, heading: :forward },
+  }
+}
