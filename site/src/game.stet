@@ -1,10 +1,17 @@
 // One meeting, from the lobby to its end.
-import ./bounce { Bounce }
+import ./bounce { Axis, Bounce }
 import ./meeting { Meeting }
 import ./near_miss { NearMiss, gap_of }
 
+pub const adjustments_allowed = 3
+pub const narrowest_span = 24
+
 // In the lobby the shape is already bouncing, but the meeting's clock hasn't started.
 pub type Phase = lobby | running | cornered | adjourned
+
+// The window's right edge. It's `pressed` until its first move, which is when an adjustment is
+// spent, and `wait` counts down the steps to its next.
+pub type Edge = locked | pressed | sliding(wait: Int)
 
 pub type Game {
   pub readonly meeting: Meeting,
@@ -12,7 +19,12 @@ pub type Game {
   pub readonly phase: Phase = :lobby,
   pub readonly step: Int = 0,
   pub readonly near_misses: List<NearMiss> = [],
+  pub readonly edge: Edge = :locked,
+  pub readonly adjustments_left: Int = adjustments_allowed,
 }
+  claim 0 <= @adjustments_left <= 3
+  claim if @edge == :pressed { @adjustments_left > 0 }
+  claim if @edge != :locked { @phase == :running }
   claim 0 <= @step <= @meeting.length
   claim match @phase {
     :lobby => @step == 0
@@ -24,6 +36,8 @@ pub type Game {
 pub fn Game.new(meeting: Meeting) -> Game { Game { meeting, shape: meeting.opening() } }
 
 pub fn Game.is_over(self) -> Bool { @phase is :cornered | :adjourned }
+pub fn Game.is_held(self) -> Bool { @edge != :locked }
+pub fn Game.is_narrowest(self) -> Bool { @shape.across.span <= narrowest_span }
 pub fn Game.steps_left(self) -> Int { @meeting.length - @step }
 
 // The player is the first watcher.
@@ -37,20 +51,58 @@ pub fn Game.payoff(self) -> Int {
 }
 
 pub fn Game.start(edit self) {
+  claim identical(self, old self) or old @phase == :lobby
+  claim @shape == old @shape and @adjustments_left == old @adjustments_left
+
   if @phase == :lobby { @phase = :running }
+}
+
+pub fn Game.can_press(self) -> Bool {
+  @phase == :running and not @is_held() and @adjustments_left > 0 and not @is_narrowest()
+}
+
+pub fn Game.press(edit self) {
+  claim identical(self, Game { ..old self, edge: @edge })
+
+  if @can_press() { @edge = :pressed }
+}
+
+pub fn Game.release(edit self) {
+  claim identical(self, Game { ..old self, edge: :locked })
+
+  @edge = :locked
 }
 
 // Takes one step. A corner on the meeting's very last step is still in time.
 pub fn Game.advance(edit self) {
+  spec moved = (old @shape).next()
+  spec width = old @shape.window_width()
+  spec is_near_miss = old @phase == :running and gap_of(moved) is not none
+
+  claim @meeting == old @meeting
   claim if old @is_over() { identical(self, old self) }
   claim if old @phase == :running {
-    @step == old @step + 1 and (@phase == :cornered) == (old @shape).next().is_in_corner()
+    @step == old @step + 1 and (@phase == :cornered) == moved.is_in_corner()
   }
 
-  claim if old @phase == :running and gap_of((old @shape).next()) is not none {
-    @watchers() > old @watchers()
+  claim if is_near_miss { @watchers() > old @watchers() } else { @watchers() == old @watchers() }
+
+  // The edge only goes inward, only while it's held, and never touches the shape.
+  claim if @shape.window_width() != width {
+    @shape.window_width() == width - 1
+      and old @is_held()
+      and @shape.across.position == moved.across.position
+      and @shape.across.position < @shape.across.span
+  }
+
+  claim if not old @is_held() and not old @is_over() { @shape == moved and not @is_held() }
+
+  // It can't start sliding without spending an adjustment.
+  claim if old @edge == :pressed and @shape.window_width() != width {
+    @adjustments_left == old @adjustments_left - 1
   } else {
-    @watchers() == old @watchers()
+    @adjustments_left == old @adjustments_left
+      and (@edge is not :sliding(_) or old @edge is :sliding(_))
   }
 
   if @is_over() { return }
@@ -59,9 +111,21 @@ pub fn Game.advance(edit self) {
 
   @step += 1
   if gap_of(@shape) is some(gap) { @near_misses.push(NearMiss { step: @step, gap }) }
-  if @shape.is_in_corner() {
-    @phase = :cornered
-  } else if @step == @meeting.length {
-    @phase = :adjourned
+  if @shape.is_in_corner() or @step == @meeting.length {
+    @phase = if @shape.is_in_corner() { :cornered } else { :adjourned }
+    @edge = :locked
+  } else if @edge is :sliding(wait) and wait > 0 {
+    @edge = :sliding(wait - 1)
+  } else if @edge != :locked and narrowed(@shape.across) is some(across) {
+    if @edge == :pressed { @adjustments_left -= 1 }
+    @shape.across = across
+    @edge = :sliding(@meeting.pace - 1)
   }
+}
+
+// The edge waits while the shape is in its way. If it could push the shape or meet it, then a
+// player could make a corner by bringing the wall to it.
+fn narrowed(across: Axis) -> Axis? {
+  if across.span <= narrowest_span or across.position >= across.span - 1 { return none }
+  Axis { ..across, span: across.span - 1 }
 }

@@ -28,3 +28,65 @@ test "a meeting that's left alone ends on time and pays nothing" (meeting: Meeti
   for _ in 0..2000 { game.advance() }
   expect game.phase == :adjourned and game.step == meeting.length and game.payoff() == 0
 }
+
+// Holds the button from now until the given step.
+pub fn hold_until(edit game: Game, step: Int) {
+  game.press()
+  run_until(edit game, step)
+  game.release()
+}
+
+test "the edge moves at once, then at the meeting's pace, and stays where it's released" {
+  var game = started(:monday)
+  game.press()
+
+  // The third move is due on step 33, but the shape is in the way until step 36.
+  for (step, width) in [(0, 66), (1, 65), (16, 65), (17, 64), (35, 64), (36, 63)] {
+    run_until(edit game, step)
+    expect game.shape.window_width() == width
+  }
+
+  game.release()
+  run_until(edit game, 200)
+  expect (game.shape.window_width(), game.adjustments_left) == (63, 2)
+}
+
+test "a fourth hold does nothing" {
+  var game = started(:monday)
+  for step in 1..=4 { hold_until(edit game, step) }
+  expect (game.shape.window_width(), game.adjustments_left) == (63, 0)
+}
+
+test "the edge waits for the shape, and a hold that moves nothing is free" {
+  var game = started(:monday)
+  run_until(edit game, 34)  // The shape reaches the edge on step 36.
+  hold_until(edit game, 37)
+  expect (game.shape.window_width(), game.adjustments_left) == (66, 3)
+  hold_until(edit game, 38)
+  expect (game.shape.window_width(), game.adjustments_left) == (65, 2)
+}
+
+test "the edge stops at the narrowest width" {
+  var game = started(:monday)
+  hold_until(edit game, 700)
+  expect game.shape.window_width() == 36 and not game.can_press()
+}
+
+test "a corner pays its step for each watcher" {
+  var game = started(:monday)
+  hold_until(edit game, 264)
+  run_until(edit game, 720)
+  expect (game.step, game.watchers(), game.payoff()) == (665, 8, 5320)
+}
+
+test "a corner on the last step is in time, and one step later isn't" {
+  for (steps_in_lobby, ending) in [(23, Phase.cornered), (22, Phase.adjourned)] {
+    var game = Game(:monday)
+    for _ in 0..steps_in_lobby { game.advance() }
+    game.start()
+    run_until(edit game, 200)
+    hold_until(edit game, 265)
+    run_until(edit game, 800)
+    expect (game.step, game.phase) == (720, ending)
+  }
+}
