@@ -51,8 +51,8 @@ pub fn Game.payoff(self) -> Int {
 }
 
 pub fn Game.start(edit self) {
-  claim identical(self, old self) or old @phase == :lobby
-  claim @shape == old @shape and @adjustments_left == old @adjustments_left
+  claim identical(self, Game { ..old self, phase: @phase })
+  claim @phase == (if old @phase == :lobby { :running } else { old @phase })
 
   if @phase == :lobby { @phase = :running }
 }

@@ -21,3 +21,21 @@ pub fn Meeting.opening(self) -> Bounce {
     down: Axis { span: @down, position: 11, heading: :forward },
   }
 }
+
+pub type Stars = Int where 0 <= it <= 3
+
+// The first step on which a corner earns this many stars.
+pub fn Meeting.first_step_for(self, stars: Stars) -> Int {
+  match stars {
+    3 => @length * 9 / 10
+    2 => @length * 3 / 4
+    else => 0
+  }
+}
+
+pub fn Meeting.stars_for_corner(self, step: Int) -> Stars {
+  if step >= @first_step_for(3) { 3 } else if step >= @first_step_for(2) { 2 } else { 1 }
+}
+
+expect [1, 539, 540, 647, 648, 720].map(step => Int(Meeting.monday.stars_for_corner(step)))
+  == [1, 1, 2, 2, 3, 3]

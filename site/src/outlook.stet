@@ -1,0 +1,69 @@
+// What lies ahead in a meeting. The forecast and the map both show what's worked out here.
+import ./forecast { no_corner_is_overlooked, steps_to_corner }
+import ./game { Game }
+import ./orbit { after }
+
+// The numbers are steps from now.
+pub type Forecast = in_time(Int) | too_late(Int) | no_corner
+
+pub fn forecast_for(game: Game) -> Forecast {
+  claim match result {
+    :in_time(steps) => steps_to_corner(game.shape) == steps and steps <= game.steps_left()
+    :too_late(steps) => steps_to_corner(game.shape) == steps and steps > game.steps_left()
+    :no_corner => steps_to_corner(game.shape) is none
+  }
+
+  steps = steps_to_corner(game.shape) else return :no_corner
+  if steps <= game.steps_left() { :in_time(steps) } else { :too_late(steps) }
+}
+
+// How the meeting ends if the width is locked now, and never touched again.
+pub fn left_alone(game: Game) -> Game {
+  // The game keeps the forecast's promise to the step, and has no corner that wasn't promised.
+  claim if not game.is_over() {
+    if forecast_for(game) is :in_time(steps) {
+      result.phase == :cornered and result.step == game.step + steps
+    } else {
+      result.phase == :adjourned
+    }
+  }
+
+  var later = copy game
+  later.start()
+  later.release()
+  while later.phase == :running {
+    invariant later.meeting == game.meeting and not later.is_held()
+    invariant later.step >= game.step and later.shape == after(game.shape, later.step - game.step)
+    invariant later.phase != :lobby
+    invariant if not game.is_over() {
+      if later.phase == :cornered {
+        steps_to_corner(game.shape) == later.step - game.step
+      } else if steps_to_corner(game.shape) is some(steps) {
+        steps > later.step - game.step
+      }
+    }
+
+    later.advance()
+    if later.phase == :cornered {
+      proof no_corner_is_overlooked(game.shape, later.step - game.step)
+    }
+  }
+
+  later
+}
+
+// The step of the meeting on which the corner would come, if the edge made one more move as soon as
+// it could. It's none if the edge can't move, or if that corner wouldn't be in time.
+pub fn corner_after_next_notch(game: Game) -> Int? {
+  var later = copy game
+  later.press()
+  while later.is_held() and not later.is_narrowest() {
+    later.advance()
+    if later.shape.window_width() < game.shape.window_width() {
+      :in_time(steps) = forecast_for(later) else return none
+      return later.step + steps
+    }
+  }
+
+  none
+}

@@ -1,0 +1,71 @@
+import ./game { hold_until, run_until, started }
+import ./meeting { Meeting }
+
+fn monday_held_until(step: Int) -> Game {
+  var game = started(:monday)
+  hold_until(edit game, step)
+  game
+}
+
+expect forecast_for(monday_held_until(8)) == :in_time(345)
+expect forecast_for(monday_held_until(24)) == :no_corner
+expect forecast_for(monday_held_until(40)) == :too_late(1015)
+
+test "every meeting opens with no corner to come" (meeting: Meeting) {
+  expect forecast_for(Game(meeting)) == :no_corner
+}
+
+test "the next notch's corner is the one that the notch then brings" {
+  var game = started(each(Meeting.all))
+  game.press()
+  while game.is_held() and not game.is_narrowest() {
+    (promised, width) = (corner_after_next_notch(game), game.shape.window_width())
+    while game.is_held() and game.shape.window_width() == width { game.advance() }
+    ending = left_alone(game)
+    is_kept = ending.phase == :cornered and not game.is_over()
+    expect promised == (if is_kept { some(ending.step) } else { none })
+  }
+}
+
+test "there's no next notch once the adjustments are spent" {
+  var game = started(:monday)
+  expect corner_after_next_notch(game) == 353
+  for step in [1, 2, 19] { hold_until(edit game, step) }
+  while not game.is_over() {
+    expect corner_after_next_notch(game) is none
+    game.advance()
+  }
+}
+
+// Whether some hold that starts now can be released on a three-star corner.
+fn has_three_star_release(from: Game) -> Bool {
+  var game = copy from
+  game.press()
+  while game.is_held() and not game.is_narrowest() {
+    run_until(edit game, game.step + game.meeting.pace)
+    if game.is_held()
+        and forecast_for(game) is :in_time(steps)
+        and game.meeting.stars_for_corner(game.step + steps) == 3 {
+      return true
+    }
+  }
+
+  false
+}
+
+test "three stars can be had from every place where a meeting can start" {
+  set_time_limit(120s)
+  meeting = each(Meeting.all)
+  var lobby = Game(meeting)
+  loop {
+    var game = copy lobby
+    game.start()
+    while not has_three_star_release(game) {
+      run_until(edit game, game.step + 20)
+      expect not game.is_over()
+    }
+
+    lobby.advance()
+    if lobby.shape == meeting.opening() { break }
+  }
+}
