@@ -1,0 +1,8 @@
+// The colors that mean the same thing in every picture. style.css has the first three too.
+pub const corner = "#ffd166"
+pub const near_miss = "#ff7d9c"
+pub const path = "#5eead4"
+
+pub const night = "#070a14"
+pub const text = "#eef1fb"
+pub const muted = "#9aa5c7"

@@ -1,0 +1,87 @@
+// The screen on the meeting room's wall, with the screensaver's window on it.
+import ../bounce { Axis, shape_height, shape_width }
+import ../game { Game }
+import ./colors
+import ./frame { Frame }
+import ./logo { draw_logo, logo_color }
+import ./pen { Pen, Point }
+
+const window_corner = Point(220, 52)
+const full_width = 520.0
+const title_height = 20.0
+
+const files: List<Text> = [
+  "Q3_final", "Q3_final_v2", "Q3_FINAL_v7", "synergy", "my_resume", "lunch_poll",
+]
+
+// The size of one step, in the room's coordinates.
+fn unit_of(game: Game) -> F64 { full_width / F64(game.meeting.opening().window_width()) }
+
+fn window_size(game: Game) -> Point {
+  Point(F64(game.shape.window_width()), F64(game.shape.window_height())) * unit_of(game)
+}
+
+fn glided(axis: Axis, fraction: F64) -> F64 {
+  F64(axis.position) + (if axis.heading == :forward { fraction } else { -fraction })
+}
+
+pub fn shape_center(frame: Frame) -> Point {
+  shape = frame.game.shape
+  x = glided(shape.across, frame.fraction) + F64(shape_width) / 2.0
+  y = glided(shape.down, frame.fraction) + F64(shape_height) / 2.0
+  window_corner + Point(x, y) * unit_of(frame.game)
+}
+
+pub fn draw_screen(pen: Pen, frame: Frame) {
+  pen.box(Point(200, 12), Point(560, 328), "#04060c", radius: 12.0)
+  pen.box(Point(209, 21), Point(542, 310), "#2a4a7f", radius: 4.0)
+  draw_files(pen)
+  draw_window(pen, frame)
+  draw_edge(pen, frame.game)
+}
+
+// These are uncovered as the window narrows.
+fn draw_files(pen: Pen) {
+  for i, name in files {
+    at = Point(700.0 - F64(i / 3) * 96.0, 72.0 + F64(i % 3) * 88.0)
+    pen.box(at - Point(14, 18), Point(28, 36), "#a9bde0", radius: 3.0)
+    for y in [-8.0, 0.0, 8.0] {
+      pen.line([at + Point(-7, y), at + Point(7, y)], "#5873a3", width: 2.0)
+    }
+
+    pen.label(name, at + Point(0, 31), 10, "#a9bde0")
+  }
+}
+
+fn draw_window(pen: Pen, frame: Frame) {
+  game = frame.game
+  size = window_size(game)
+  bar = window_corner - Point(0, title_height)
+  pen.box(bar, Point(size.x, title_height * 2.0), "#c5cde4", radius: 5.0)
+  pen.label("screensaver", bar + Point(9, 11), 11, "#39425f", align: :left)
+  pen.label(
+    "{game.shape.window_width()} × {game.shape.window_height()}",
+    bar + Point(size.x - 9.0, 11),
+    12,
+    "#161c30",
+    align: :right,
+  )
+  pen.box(window_corner, size, colors.night)
+
+  (center, color, unit) = (shape_center(frame), logo_color(game.shape), unit_of(game))
+  pen.clipped(window_corner, size, () => pen.glow(center, 130, color))
+  draw_logo(pen, center, Point(unit, unit), color)
+}
+
+fn draw_edge(pen: Pen, game: Game) {
+  size = window_size(game)
+  color = if game.is_held() { colors.path } else { "#c5cde4" }
+  top = window_corner + Point(size.x, 0)
+  grip = top + Point(0, size.y / 2.0)
+  pen.box(top, Point(3, size.y), color)
+  pen.box(grip - Point(0, 22), Point(8, 44), color, radius: 3.0)
+  if game.is_held() {
+    pen.glow(grip, 60, colors.path)
+    pen.polygon([grip + Point(12, 0), grip + Point(26, -11), grip + Point(26, 11)], color)
+  }
+}

@@ -1,0 +1,46 @@
+// The meeting that's being played, and the clock that drives it.
+import ./draw/frame { Frame }
+import ./game { Game }
+import ./meeting { Meeting, steps_per_second }
+import ./outlook { forecast_for }
+
+// After a stall the game carries on from where it was, and doesn't leap past a width.
+const longest_frame_ms = 100.0
+
+pub var current = Game(:monday)
+
+// How much of the time until the next step has passed.
+var fraction = 0.0
+
+pub live forecast = forecast_for(@current)
+
+pub fn this_frame() -> Frame { Frame { game: @current, fraction: @fraction } }
+
+pub fn enter(chosen: Meeting) {
+  @current = Game(chosen)
+  @fraction = 0.0
+}
+
+pub fn start() { @current.start() }
+pub fn press() { @current.press() }
+pub fn release() { @current.release() }
+
+task keep_time {
+  var last_frame = await Window.next_frame()
+  loop {
+    now = await Window.next_frame()
+    pass_time(min(now - last_frame, longest_frame_ms) / 1000.0)
+    last_frame = now
+  }
+}
+
+fn pass_time(seconds: F64) {
+  if @current.is_over() { return }
+  @fraction += seconds * F64(steps_per_second)
+  while @fraction >= 1.0 { take_step() }
+}
+
+fn take_step() {
+  @current.advance()
+  @fraction = if @current.is_over() { 0.0 } else { @fraction - 1.0 }
+}
