@@ -51,3 +51,77 @@ h1 em {
 .picture canvas { position: absolute; inset: 0; width: 100%; height: 100% }
 
 .room { grid-area: room; border-radius: 0.9rem }
+
+.gold { color: var(--corner) }
+.pink { color: var(--near-miss) }
+.teal { color: var(--path) }
+
+.stars { color: #3a4568; letter-spacing: 0.08em; line-height: 1 }
+.stars .earned { color: var(--corner) }
+
+.panel {
+  grid-area: panel;
+  display: flex;
+  flex-direction: column;
+  gap: 0.9rem;
+  padding: 1.1rem;
+  border-radius: 0.9rem;
+  background: var(--surface);
+  font-variant-numeric: tabular-nums;
+}
+
+.report { flex: 1; display: flex; flex-direction: column; gap: 0.6rem; color: #c3cbe4; font-size: 1rem }
+.report > * { margin: 0 }
+.report .stars { font-size: 1.9rem }
+.report :where(b, .headline):not(.gold, .pink, .teal) { color: white }
+.headline { font-size: 1.6rem; font-weight: 700; line-height: 1.15; letter-spacing: -0.02em }
+
+h2 { color: var(--quiet); font-size: 0.78rem; letter-spacing: 0.1em; text-transform: uppercase }
+
+.figures {
+  display: grid;
+  grid-template-columns: repeat(3, 1fr);
+  gap: 0;
+  margin: 0;
+  padding-top: 0.8rem;
+  border-top: 1px solid var(--line);
+}
+.figures > div { display: block }
+.figures dt { color: var(--quiet); font-size: 0.8rem }
+.figures dd { margin: 0; font-size: 1.6rem; font-weight: 700; line-height: 1.2 }
+#watching { color: var(--near-miss) }
+#adjustments { color: var(--path) }
+
+/* The second row is always there, so that the big button stays under the pointer. */
+.controls { display: grid; grid-template: 4.5rem 2.5rem / 1fr 1fr; gap: 0.6rem }
+.controls button { height: 100% }
+
+.big {
+  grid-column: 1 / -1;
+  border-radius: 0.8rem;
+  box-shadow: 0 4px 0 #1c8576;
+  font-size: 1.25rem;
+  font-weight: 700;
+  touch-action: none;
+  user-select: none;
+  -webkit-user-select: none;
+}
+.big.held { translate: 0 4px; box-shadow: 0 0 1.5rem #5eead466 }
+.big[aria-disabled="true"] { background: var(--line); color: #c3cbe4; box-shadow: none; opacity: 1 }
+
+@media (max-width: 50rem) {
+  .game {
+    grid-template: "top" auto "room" auto "map" 10rem "panel" auto "close-up" 13rem / minmax(0, 1fr);
+    gap: 0.5rem;
+    padding: 0.6rem 0.5rem;
+  }
+  h1 { font-size: 1.2rem }
+  .room { aspect-ratio: 960 / 500 }
+  .panel { gap: 0.5rem; padding: 0.75rem }
+  .report { flex: 1 0 7.6rem; gap: 0.25rem; font-size: 0.9rem }
+  .report .stars { font-size: 1.3rem }
+  .headline { font-size: 1.15rem }
+  .figures { padding-top: 0.4rem }
+  .figures dd { font-size: 1.2rem }
+  .controls { grid-template-rows: 3.4rem 2.5rem }
+}

@@ -1,12 +1,19 @@
 import browser
 import ./draw/pen { keep_painting }
 import ./draw/room { draw_room }
+import ./controls
+import ./panel { Panel }
 import ./play
 
 view Page() {
-  <main class="game dark">
+  <main
+    class="game dark"
+    on.keydown={controls.hear_key_down(event)}
+    on.keyup={controls.hear_key_up(event)}
+  >
     <header><h1>"Waiting for the " <em>"Corner"</em></h1></header>
     <Room/>
+    <Panel/>
   </main>
 }
 

@@ -1,8 +1,43 @@
-import test_tabs { css, open_tab }
+// The figures here come from a separate model of the game that steps the shape along.
+import test_tabs { css, wait }
+import ./player { figure, hold_until_left, open_game, report, start_monday, wait_until_left }
 
 with test_tabs
 
-test "the page opens on Monday's window" {
-  tab = open_tab("/")
+test "the meeting waits to be started" {
+  tab = open_game()
+  wait(3s)
   expect tab.name_of(css("#room")) == "A shape bounces in a window that's 66 by 34."
+  expect tab.texts(css(".figures dd")) == ["720", "1", "3"]
+  tab.press("space")
+  expect report(tab)[0] == "Never"
+}
+
+test "a late corner comes when it was forecast, and pays" {
+  set_time_limit(120s)
+  tab = start_monday()
+  hold_until_left(tab, 456)
+  expect report(tab)[..2] == ["Corner in 401 steps", "It lands with 55 steps to spare."]
+  expect tab.name_of(css(".report .stars")) == "3 of 3 stars"
+  expect tab.name_of(css("#room")) == "A shape bounces in a window that's 49 by 34."
+  wait_until_left(tab, 56)
+  expect report(tab)[0] == "Corner in 1 step"
+  wait(1s)
+  expect report(tab)[..2]
+    == ["5,320 points", "8 watchers × 665 steps of waiting, with 55 steps to spare."]
+  expect tab.texts(css(".figures dd")) == ["55", "8", "2"]
+  expect tab.name_of(css(".report .stars")) == "3 of 3 stars"
+}
+
+test "a corner after the meeting pays nothing, however many are watching" {
+  set_time_limit(120s)
+  tab = start_monday()
+  hold_until_left(tab, 648)
+  expect report(tab)[..2]
+    == ["Corner in 749 steps", "Too late. That's 101 steps after everyone leaves."]
+  wait_until_left(tab, 0)
+  expect report(tab) == ["No corner, no points", "It hit 101 steps later, in an empty room."]
+  expect figure(tab, "watching") == 9
+  tab.click("Try again")
+  expect tab.texts(css(".figures dd")) == ["720", "1", "3"]
 }

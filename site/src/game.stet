@@ -1,6 +1,6 @@
 // One meeting, from the lobby to its end.
 import ./bounce { Axis, Bounce }
-import ./meeting { Meeting }
+import ./meeting { Meeting, Stars }
 import ./near_miss { NearMiss, gap_of }
 
 pub const adjustments_allowed = 3
@@ -48,6 +48,10 @@ pub fn Game.payoff(self) -> Int {
   claim if result != 0 { @shape.is_in_corner() and result == @watchers() * @step }
 
   if @phase == :cornered { @watchers() * @step } else { 0 }
+}
+
+pub fn Game.stars(self) -> Stars {
+  if @phase == :cornered { @meeting.stars_for_corner(@step) } else { 0 }
 }
 
 pub fn Game.start(edit self) {

@@ -7,23 +7,40 @@ import ./outlook { forecast_for }
 // After a stall the game carries on from where it was, and doesn't leap past a width.
 const longest_frame_ms = 100.0
 
+// What's holding the button down. Only that can let it go, so a stray finger or key does no harm.
+pub type Holder = pointer(id: Int) | keyboard(name: Text)
+
 pub var current = Game(:monday)
+var holder: Holder? = none
 
 // How much of the time until the next step has passed.
 var fraction = 0.0
+var seconds_since_end = 0.0
 
 pub live forecast = forecast_for(@current)
+
+// A key that was meant for the game's last moment mustn't dismiss the result.
+pub live has_result_sunk_in = @seconds_since_end > 1.0
 
 pub fn this_frame() -> Frame { Frame { game: @current, fraction: @fraction } }
 
 pub fn enter(chosen: Meeting) {
   @current = Game(chosen)
   @fraction = 0.0
+  @seconds_since_end = 0.0
 }
 
 pub fn start() { @current.start() }
-pub fn press() { @current.press() }
-pub fn release() { @current.release() }
+
+pub fn press(with_what: Holder) {
+  if not @current.can_press() { return }
+  @holder = with_what
+  @current.press()
+}
+
+pub fn release(with_what: Holder) {
+  if @holder == with_what { @current.release() }
+}
 
 task keep_time {
   var last_frame = await Window.next_frame()
@@ -35,7 +52,11 @@ task keep_time {
 }
 
 fn pass_time(seconds: F64) {
-  if @current.is_over() { return }
+  if @current.is_over() {
+    @seconds_since_end += seconds
+    return
+  }
+
   @fraction += seconds * F64(steps_per_second)
   while @fraction >= 1.0 { take_step() }
 }

@@ -60,13 +60,8 @@ pub fn Pen.clipped(self, corner: Point, size: Point, draw: fn()) {
 }
 
 pub fn Pen.box(self, corner: Point, size: Point, color: Str, radius: F64 = 0.0) {
-  far = corner + size
   @context.begin_path()
-  @context.move_to(corner.x + radius, corner.y)
-  @context.arc_to(far.x, corner.y, far.x, far.y, radius)
-  @context.arc_to(far.x, far.y, corner.x, far.y, radius)
-  @context.arc_to(corner.x, far.y, corner.x, corner.y, radius)
-  @context.arc_to(corner.x, corner.y, far.x, corner.y, radius)
+  @context.round_rect(corner.x, corner.y, size.x, size.y, radius)
   @fill(color)
 }
 

@@ -1,0 +1,72 @@
+// The buttons and the keys that play the game.
+import ./play
+
+live is_playing = play.current.phase == :running
+
+// During play, Space is the big button wherever the focus is.
+pub fn hear_key_down(event: KeyEvent) {
+  if event.key == " " and @is_playing {
+    hold_with(event)
+  } else if event.repeat and event.key is " " | "Enter" {
+    // A key that's still down when the meeting ends mustn't press the button that comes next.
+    event.prevent_default()
+  }
+}
+
+pub fn hear_key_up(event: KeyEvent) {
+  if event.key == " " and @is_playing { event.prevent_default() }
+  play.release(:keyboard(event.key))
+}
+
+fn hold_with(event: KeyEvent) {
+  event.prevent_default()
+  if not event.repeat { play.press(:keyboard(event.key)) }
+}
+
+pub view Controls() {
+  <div class="controls">
+    match play.current.phase {
+      :lobby => <button id="start" class="primary big" autofocus on.click={play.start()}>
+        "Start the meeting"
+      </button>
+      :running => <HoldButton/>
+      :cornered | :adjourned => <Afterward/>
+    }
+  </div>
+}
+
+fn hold_label() -> Str {
+  game = play.current
+  if game.is_held() { return "Release to lock" }
+  if game.adjustments_left == 0 { return "No adjustments left" }
+  if game.is_narrowest() { "It won't go narrower" } else { "Hold to narrow" }
+}
+
+view HoldButton() {
+  <button
+    id="hold"
+    class="primary big"
+    class.held={play.current.is_held()}
+    autofocus
+    aria-disabled={not play.current.is_held() and not play.current.can_press()}
+    on.pointerdown={if event.button == 0 { play.press(:pointer(event.id)) }}
+    // With a handler for moves, the button hears of a release even outside its edges.
+    on.pointermove={}
+    on.pointerup={play.release(:pointer(event.id))}
+    on.pointercancel={play.release(:pointer(event.id))}
+    on.contextmenu={event.prevent_default()}
+    on.keydown.enter={hold_with(event)}
+  >
+    {hold_label()}
+  </button>
+}
+
+view Afterward() {
+  <button
+    class="primary big"
+    autofocus={play.has_result_sunk_in}
+    on.click={play.enter(play.current.meeting)}
+  >
+    "Try again"
+  </button>
+}
