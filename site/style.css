@@ -51,6 +51,28 @@ h1 em {
 .picture canvas { position: absolute; inset: 0; width: 100%; height: 100% }
 
 .room { grid-area: room; border-radius: 0.9rem }
+.map { grid-area: map }
+
+figure {
+  display: grid;
+  grid-template-rows: auto 1fr;
+  gap: 0;
+  margin: 0;
+  overflow: hidden;
+  border-radius: 0.9rem;
+  background: var(--surface);
+}
+figcaption {
+  display: flex;
+  flex-wrap: wrap;
+  align-items: baseline;
+  gap: 0 1rem;
+  margin: 0;
+  padding: 0.45rem 0.9rem;
+  color: #c3cbe4;
+  font-size: 0.8rem;
+}
+figcaption h2 { margin: 0 auto 0 0 }
 
 .gold { color: var(--corner) }
 .pink { color: var(--near-miss) }

@@ -1,9 +1,6 @@
-import browser
-import ./draw/pen { keep_painting }
-import ./draw/room { draw_room }
 import ./controls
 import ./panel { Panel }
-import ./play
+import ./pictures { Room, UnfoldedMap }
 
 view Page() {
   <main
@@ -14,18 +11,6 @@ view Page() {
     <header><h1>"Waiting for the " <em>"Corner"</em></h1></header>
     <Room/>
     <Panel/>
+    <UnfoldedMap/>
   </main>
-}
-
-view Room() {
-  live shape = play.current.shape
-
-  <div class="picture room">
-    <canvas
-      id="room"
-      role="img"
-      aria-label="A shape bounces in a window that's {@shape.window_width()} by {@shape.window_height()}."
-      on.mount={await keep_painting(element, pen => draw_room(pen, play.this_frame()))}
-    ></canvas>
-  </div>
 }

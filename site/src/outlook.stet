@@ -67,3 +67,10 @@ pub fn corner_after_next_notch(game: Game) -> Int? {
 
   none
 }
+
+// All that the map marks on its line.
+pub data Outlook { ending: Game, next_notch: Int? }
+
+pub fn Outlook.new(game: Game) -> Outlook {
+  Outlook { ending: left_alone(game), next_notch: corner_after_next_notch(game) }
+}

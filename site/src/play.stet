@@ -2,7 +2,7 @@
 import ./draw/frame { Frame }
 import ./game { Game }
 import ./meeting { Meeting, steps_per_second }
-import ./outlook { forecast_for }
+import ./outlook { Outlook, forecast_for }
 
 // After a stall the game carries on from where it was, and doesn't leap past a width.
 const longest_frame_ms = 100.0
@@ -18,6 +18,7 @@ var fraction = 0.0
 var seconds_since_end = 0.0
 
 pub live forecast = forecast_for(@current)
+pub live ahead = Outlook(@current)
 
 // A key that was meant for the game's last moment mustn't dismiss the result.
 pub live has_result_sunk_in = @seconds_since_end > 1.0

@@ -1,0 +1,125 @@
+// The unfolded map of the whole meeting. It's turned so that the shape's line lies level, which
+// makes it a timeline too: further right is later.
+import ../game { Game }
+import ../meeting { Meeting, Stars }
+import ../near_miss { NearMiss }
+import ../outlook { Outlook }
+import ../unfolded { Corner, tiles_along }
+import ./colors
+import ./frame { Frame }
+import ./logo { draw_logo, logo_color }
+import ./pen { Pen, Point }
+
+const left_margin = 20.0
+const ruler_height = 24.0
+
+// The meeting ends this far across the map, and the rest shows a little of what comes too late.
+const end_share = 0.93
+
+// How many steps off the line the map reaches, on each side.
+const reach = 100
+
+data Layout { size: Point, line_y: F64, step_width: F64 }
+
+fn Layout.new(size: Point, meeting: Meeting) -> Layout {
+  step_width = (size.x * end_share - left_margin) / F64(meeting.length)
+  Layout { size, line_y: (size.y - ruler_height) / 2.0, step_width }
+}
+
+fn Layout.on_line(self, step: F64) -> Point { Point(left_margin + step * @step_width, @line_y) }
+
+fn Layout.place(self, corner: Corner, now: Int) -> Point {
+  @on_line(F64(now) + corner.along_line()) - Point(0, F64(corner.off_line()) * @line_y / F64(reach))
+}
+
+pub fn draw_map(pen: Pen, frame: Frame, outlook: Outlook) {
+  game = frame.game
+  layout = Layout(pen.size, game.meeting)
+  here = layout.on_line(frame.step())
+  pen.box(Point(0, 0), pen.size, "#0e1324")
+  pen.clipped(Point(here.x, 0), pen.size, () => draw_tiles(pen, layout, game))
+  draw_deadline(pen, layout, game.meeting)
+  draw_ruler(pen, layout, game.meeting)
+
+  finish = layout.on_line(F64(outlook.ending.step))
+  pen.line([layout.on_line(0), Point(pen.size.x, here.y)], "#5b6790", width: 2.0, is_dotted: true)
+  pen.line([here, finish], colors.path, width: 2.5)
+  for miss in outlook.ending.near_misses {
+    draw_near_miss(pen, layout, miss, miss.step <= game.step)
+  }
+
+  if outlook.next_notch is some(step) { draw_next_notch(pen, layout.on_line(F64(step))) }
+  if outlook.ending.phase == :cornered { draw_hit(pen, finish) }
+  draw_logo(pen, here, Point(2.2, 2.2), logo_color(game.shape))
+}
+
+fn draw_tiles(pen: Pen, layout: Layout, game: Game) {
+  steps = (layout.size.x / layout.step_width).to_int_clamped(0, 2 * game.meeting.length) - game.step
+  tiles = tiles_along(game.shape, max(steps, 0), reach)
+  pen.box(Point(0, 0), pen.size, "#182040")
+  for tile in tiles {
+    if tile.is_mirrored {
+      pen.polygon(tile.corners.map(corner => layout.place(corner, game.step)), "#222c55")
+    }
+  }
+
+  for tile in tiles {
+    pen.disc(layout.place(tile.corners[0], game.step), 1.8, "#7583b8")
+  }
+}
+
+fn draw_deadline(pen: Pen, layout: Layout, meeting: Meeting) {
+  top = Point(layout.on_line(F64(meeting.length)).x, 0)
+  pen.box(top, pen.size, "{colors.night}b0")
+  pen.line([top, top + Point(0, pen.size.y)], colors.text, width: 2.0)
+  pen.label("MEETING ENDS", top + Point(-8, 13), 11, colors.text, align: :right)
+}
+
+table band_color(stars: Stars) -> Str {
+  3    => "#5c4a1c"
+  2    => "#37322a"
+  else => "#1c2033"
+}
+
+fn draw_ruler(pen: Pen, layout: Layout, meeting: Meeting) {
+  top = pen.size.y - ruler_height
+  var right = layout.on_line(F64(meeting.length)).x - 1.0
+  for stars in reverse 1..=3 {
+    left = layout.on_line(F64(meeting.first_step_for(stars))).x
+    pen.box(Point(left, top), Point(right - left, ruler_height), band_color(stars))
+    pen.faded(
+      0.045 * F64(stars - 1),
+      () => pen.box(Point(left, 0), Point(right - left, top), colors.corner),
+    )
+    pen.label(
+      "★".repeat(stars),
+      Point((left + right) / 2.0, top + 12.0),
+      min(14.0, pen.size.x / 34.0),
+      colors.corner,
+    )
+    right = left
+  }
+}
+
+fn draw_near_miss(pen: Pen, layout: Layout, miss: NearMiss, is_past: Bool) {
+  at = layout.on_line(F64(miss.step))
+  pen.faded(if is_past { 0.5 } else { 1.0 }, () => {
+    pen.disc(at, 3.0 + F64(miss.watchers_drawn()), colors.near_miss)
+    pen.label("+{miss.watchers_drawn()}", at - Point(0, 16), 11, colors.near_miss)
+  })
+}
+
+fn draw_next_notch(pen: Pen, at: Point) {
+  pen.ring(at, 11, colors.text, width: 2.0)
+  pen.line([at + Point(0, 12), at + Point(0, 26)], colors.text)
+  pen.label("next width", at + Point(0, 35), 11, colors.text)
+}
+
+fn draw_hit(pen: Pen, at: Point) {
+  pen.glow(at, 70, colors.corner)
+  pen.polygon(
+    [Point(0, -18), Point(14, 0), Point(0, 18), Point(-14, 0)].map(tip => at + tip),
+    colors.corner,
+  )
+  pen.label("CORNER", at - Point(0, 32), 12, colors.corner)
+}

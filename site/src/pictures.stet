@@ -1,0 +1,48 @@
+// The page's canvases, and their captions.
+import browser
+import ./draw/map { draw_map }
+import ./draw/pen { keep_painting }
+import ./draw/room { draw_room }
+import ./play
+
+pub view Room() {
+  live shape = play.current.shape
+
+  <div class="picture room">
+    <canvas
+      id="room"
+      role="img"
+      aria-label="A shape bounces in a window that's {@shape.window_width()} by {@shape.window_height()}."
+      on.mount={await keep_painting(element, pen => draw_room(pen, play.this_frame()))}
+    ></canvas>
+  </div>
+}
+
+fn map_in_words() -> Text {
+  ending = play.ahead.ending
+  if ending.phase != :cornered { return "The line meets no corner before the meeting ends." }
+  "The line meets a corner on step {ending.step} of {ending.meeting.length}."
+}
+
+pub view UnfoldedMap() {
+  <figure class="map">
+    <figcaption>
+      <h2>"Unfolded map"</h2>
+      <span><b class="gold">"◆"</b> " corner"</span>
+      <span>
+        <b class="pink">"●"</b>
+        " near miss"
+        <span class="wide-only">", and the watchers it draws"</span>
+      </span>
+      <span class="wide-only"><b>"○"</b> " where the corner would be, one narrower"</span>
+    </figcaption>
+    <div class="picture">
+      <canvas
+        id="map"
+        role="img"
+        aria-label={map_in_words()}
+        on.mount={await keep_painting(element, pen => draw_map(pen, play.this_frame(), play.ahead))}
+      ></canvas>
+    </div>
+  </figure>
+}

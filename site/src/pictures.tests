@@ -1,0 +1,33 @@
+// These read pixels back from the canvases, at places that are worked out by hand.
+import test_tabs { BrowserTab, TestColor, css, wait }
+import ./player { hold_until_left, start_monday, wait_until_left }
+
+with test_tabs
+
+const gold = TestColor { r: 255, g: 209, b: 102, a: 255 }
+const pink = TestColor { r: 255, g: 125, b: 156, a: 255 }
+const teal = TestColor { r: 94, g: 234, b: 212, a: 255 }
+
+// The color at one of Monday's steps, some pixels above the map's line.
+fn on_map(tab: BrowserTab, step: Int, above: F64 = 0.0) -> TestColor {
+  box = tab.bounding_box(css("#map"))
+  x = 20.0 + (box.width * 0.93 - 20.0) * F64(step) / 720.0
+  tab.color_at(css("#map"), x, (box.height - 24.0) / 2.0 - above)
+}
+
+test "the map marks the near misses ahead, and no corner while there's none" {
+  tab = start_monday()
+  wait_until_left(tab, 718)
+  expect [90, 144, 197, 249].all(step => on_map(tab, step) == pink)
+  expect [117, 353, 700].all(step => on_map(tab, step) == teal)
+  expect tab.name_of(css("#map")) == "The line meets no corner before the meeting ends."
+}
+
+test "the ring shows where the next width puts the corner, and then the corner is there" {
+  tab = start_monday()
+  wait_until_left(tab, 718)
+  expect on_map(tab, 353, above: 11.0).r > 150 and on_map(tab, 420, above: 11.0).r < 150
+  hold_until_left(tab, 712)
+  expect on_map(tab, 353) == gold and on_map(tab, 100) == teal and on_map(tab, 450) != teal
+  expect tab.name_of(css("#map")) == "The line meets a corner on step 353 of 720."
+}
