@@ -52,6 +52,7 @@ h1 em {
 
 .room { grid-area: room; border-radius: 0.9rem }
 .map { grid-area: map }
+.close-up { grid-area: close-up }
 
 figure {
   display: grid;

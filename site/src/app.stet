@@ -1,6 +1,6 @@
 import ./controls
 import ./panel { Panel }
-import ./pictures { Room, UnfoldedMap }
+import ./pictures { CloseUp, Room, UnfoldedMap }
 
 view Page() {
   <main
@@ -12,5 +12,6 @@ view Page() {
     <Room/>
     <Panel/>
     <UnfoldedMap/>
+    <CloseUp/>
   </main>
 }

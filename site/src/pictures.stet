@@ -1,5 +1,6 @@
 // The page's canvases, and their captions.
 import browser
+import ./draw/close_up { draw_close_up }
 import ./draw/map { draw_map }
 import ./draw/pen { keep_painting }
 import ./draw/room { draw_room }
@@ -42,6 +43,20 @@ pub view UnfoldedMap() {
         role="img"
         aria-label={map_in_words()}
         on.mount={await keep_painting(element, pen => draw_map(pen, play.this_frame(), play.ahead))}
+      ></canvas>
+    </div>
+  </figure>
+}
+
+pub view CloseUp() {
+  <figure class="close-up">
+    <figcaption><h2>"Up close"</h2><span>"Mirrors straighten the path"</span></figcaption>
+    <div class="picture">
+      <canvas
+        id="close-up"
+        role="img"
+        aria-label="The shape's bouncing path, and the same path going straight on through mirror images of the window."
+        on.mount={await keep_painting(element, pen => draw_close_up(pen, play.this_frame()))}
       ></canvas>
     </div>
   </figure>

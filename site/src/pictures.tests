@@ -31,3 +31,16 @@ test "the ring shows where the next width puts the corner, and then the corner i
   expect on_map(tab, 353) == gold and on_map(tab, 100) == teal and on_map(tab, 450) != teal
   expect tab.name_of(css("#map")) == "The line meets a corner on step 353 of 720."
 }
+
+test "the close-up's line goes straight on through the wall, where the real path turns" {
+  tab = start_monday()
+  wait_until_left(tab, 718)
+  box = tab.bounding_box(css("#close-up"))
+  unit = min(box.width / 54.0, box.height / 26.0) / 2.6
+
+  // The shape left (18, 11), and meets the bottom wall at (33, 26).
+  x = box.width / 2.0 + (43.0 - 27.0) * unit
+  expect tab.color_at(css("#close-up"), x, box.height / 2.0 + (36.0 - 13.0) * unit) == teal
+  expect tab.color_at(css("#close-up"), x, box.height / 2.0 + (16.0 - 13.0) * unit).r > 60
+  expect tab.color_at(css("#close-up"), x, box.height / 2.0 + (22.0 - 13.0) * unit).r < 20
+}

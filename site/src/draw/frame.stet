@@ -1,4 +1,6 @@
+import ../bounce { Axis }
 import ../game { Game }
+import ./pen { Point }
 
 // The instant that a picture shows. The game moves in whole steps, and only the pictures glide, by
 // `fraction` of the way to the next one.
@@ -6,4 +8,13 @@ pub data Frame { game: Game, fraction: F64 }
 
 pub fn Frame.step(self) -> F64 {
   F64(@game.step) + (if @game.phase == :running { @fraction } else { 0.0 })
+}
+
+// How the shape's position changes on its next step.
+pub fn Frame.direction(self) -> Point { Point(sign_of(@game.shape.across), sign_of(@game.shape.down)) }
+
+fn sign_of(axis: Axis) -> F64 { if axis.heading == :forward { 1.0 } else { -1.0 } }
+
+pub fn Frame.position(self) -> Point {
+  Point(F64(@game.shape.across.position), F64(@game.shape.down.position)) + @direction() * @fraction
 }

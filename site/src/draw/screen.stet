@@ -1,5 +1,5 @@
 // The screen on the meeting room's wall, with the screensaver's window on it.
-import ../bounce { Axis, shape_height, shape_width }
+import ../bounce { shape_height, shape_width }
 import ../game { Game }
 import ./colors
 import ./frame { Frame }
@@ -21,15 +21,9 @@ fn window_size(game: Game) -> Point {
   Point(F64(game.shape.window_width()), F64(game.shape.window_height())) * unit_of(game)
 }
 
-fn glided(axis: Axis, fraction: F64) -> F64 {
-  F64(axis.position) + (if axis.heading == :forward { fraction } else { -fraction })
-}
-
 pub fn shape_center(frame: Frame) -> Point {
-  shape = frame.game.shape
-  x = glided(shape.across, frame.fraction) + F64(shape_width) / 2.0
-  y = glided(shape.down, frame.fraction) + F64(shape_height) / 2.0
-  window_corner + Point(x, y) * unit_of(frame.game)
+  middle = frame.position() + Point(F64(shape_width), F64(shape_height)) / 2.0
+  window_corner + middle * unit_of(frame.game)
 }
 
 pub fn draw_screen(pen: Pen, frame: Frame) {
