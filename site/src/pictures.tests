@@ -1,6 +1,6 @@
 // These read pixels back from the canvases, at places that are worked out by hand.
 import test_tabs { BrowserTab, TestColor, css, wait }
-import ./player { hold_until_left, start_monday, wait_until_left }
+import ./player { figure, hold_until_left, start_monday, wait_until_left }
 
 with test_tabs
 
@@ -43,4 +43,25 @@ test "the close-up's line goes straight on through the wall, where the real path
   expect tab.color_at(css("#close-up"), x, box.height / 2.0 + (36.0 - 13.0) * unit) == teal
   expect tab.color_at(css("#close-up"), x, box.height / 2.0 + (16.0 - 13.0) * unit).r > 60
   expect tab.color_at(css("#close-up"), x, box.height / 2.0 + (22.0 - 13.0) * unit).r < 20
+}
+
+// The color at a point of the room, which is 960 wide.
+fn in_room(tab: BrowserTab, x: F64, y: F64) -> TestColor {
+  scale = tab.bounding_box(css("#room")).width / 960.0
+  tab.color_at(css("#room"), x * scale, y * scale)
+}
+
+// A watcher's shirt is lit, and a dozer's is in shadow.
+fn awake_at_table(tab: BrowserTab) -> Int {
+  shirts = List.filled_by(10, seat => in_room(tab, 66.0 + 92.0 * F64(seat), 436))
+  shirts.count(shirt => max(shirt.r, max(shirt.g, shirt.b)) > 150)
+}
+
+test "each near miss wakes as many people as the count says" {
+  set_time_limit(120s)
+  tab = start_monday()
+  for (steps_left, watching) in [(631, 1), (630, 3), (576, 7)] {
+    wait_until_left(tab, steps_left)
+    expect figure(tab, "watching") == watching and awake_at_table(tab) == watching
+  }
 }

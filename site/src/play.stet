@@ -16,6 +16,7 @@ var holder: Holder? = none
 // How much of the time until the next step has passed.
 var fraction = 0.0
 var seconds_since_end = 0.0
+var seconds_open = 0.0
 
 pub live forecast = forecast_for(@current)
 pub live ahead = Outlook(@current)
@@ -23,7 +24,10 @@ pub live ahead = Outlook(@current)
 // A key that was meant for the game's last moment mustn't dismiss the result.
 pub live has_result_sunk_in = @seconds_since_end > 1.0
 
-pub fn this_frame() -> Frame { Frame { game: @current, fraction: @fraction } }
+pub fn this_frame() -> Frame {
+  is_calm = Window.matches_media("(prefers-reduced-motion: reduce)")
+  Frame { game: @current, fraction: @fraction, seconds: if is_calm { 0.0 } else { @seconds_open } }
+}
 
 pub fn enter(chosen: Meeting) {
   @current = Game(chosen)
@@ -53,6 +57,7 @@ task keep_time {
 }
 
 fn pass_time(seconds: F64) {
+  @seconds_open += seconds
   if @current.is_over() {
     @seconds_since_end += seconds
     return

@@ -1,10 +1,14 @@
 import ../bounce { Axis }
 import ../game { Game }
+import ../near_miss { NearMiss }
 import ./pen { Point }
 
+// How many steps the room takes to get over a near miss.
+pub const gasp_steps = 30
+
 // The instant that a picture shows. The game moves in whole steps, and only the pictures glide, by
-// `fraction` of the way to the next one.
-pub data Frame { game: Game, fraction: F64 }
+// `fraction` of the way to the next one. `seconds` drives what moves only for show.
+pub data Frame { game: Game, fraction: F64, seconds: F64 }
 
 pub fn Frame.step(self) -> F64 {
   F64(@game.step) + (if @game.phase == :running { @fraction } else { 0.0 })
@@ -17,4 +21,9 @@ fn sign_of(axis: Axis) -> F64 { if axis.heading == :forward { 1.0 } else { -1.0 
 
 pub fn Frame.position(self) -> Point {
   Point(F64(@game.shape.across.position), F64(@game.shape.down.position)) + @direction() * @fraction
+}
+
+pub fn Frame.recent_miss(self) -> NearMiss? {
+  miss = try @game.near_misses.last()
+  if @game.step - miss.step < gasp_steps and not @game.is_over() { miss } else { none }
 }

@@ -1,7 +1,9 @@
 // The meeting room, which is drawn at one size and scaled to fit its canvas.
+import ./audience { draw_corridor, draw_table }
 import ./frame { Frame }
 import ./logo { logo_color }
 import ./pen { Pen, Point }
+import ./presenter { draw_clock, draw_presenter }
 import ./screen { draw_screen, shape_center }
 
 const room_size = Point(960, 500)
@@ -12,5 +14,9 @@ pub fn draw_room(pen: Pen, frame: Frame) {
   pen.placed((pen.size - room_size * scale) / 2.0, Point(scale, scale), () => {
     pen.faded(0.7, () => pen.glow(shape_center(frame), 520, logo_color(frame.game.shape)))
     draw_screen(pen, frame)
+    draw_clock(pen, frame)
+    draw_presenter(pen, frame)
+    draw_corridor(pen, frame)
+    draw_table(pen, frame)
   })
 }
