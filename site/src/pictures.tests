@@ -65,3 +65,18 @@ test "each near miss wakes as many people as the count says" {
     expect figure(tab, "watching") == watching and awake_at_table(tab) == watching
   }
 }
+
+test "the shape comes to rest in the narrowed window's corner" {
+  set_time_limit(120s)
+  tab = start_monday()
+  tab.set_reduced_motion(true)
+  hold_until_left(tab, 712)
+  wait_until_left(tab, 367)
+  wait(1s)
+
+  // The window is now 65 by 34, and the shape is in its top right corner.
+  unit = 520.0 / 66.0
+  expect in_room(tab, 220.0 + 64.4 * unit, 52.0 + 0.7 * unit) == gold
+  expect in_room(tab, 220.0 + 53.6 * unit, 52.0 + 7.4 * unit) == gold
+  expect in_room(tab, 220.0 + 52.0 * unit, 52.0 + 0.7 * unit) != gold
+}

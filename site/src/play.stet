@@ -25,8 +25,10 @@ pub live ahead = Outlook(@current)
 pub live has_result_sunk_in = @seconds_since_end > 1.0
 
 pub fn this_frame() -> Frame {
-  is_calm = Window.matches_media("(prefers-reduced-motion: reduce)")
-  Frame { game: @current, fraction: @fraction, seconds: if is_calm { 0.0 } else { @seconds_open } }
+  calm = Frame { game: @current, fraction: @fraction }
+  if Window.matches_media("(prefers-reduced-motion: reduce)") { return calm }
+  celebration = if @current.phase == :cornered { some(@seconds_since_end) } else { none }
+  Frame { ..calm, seconds: @seconds_open, celebration }
 }
 
 pub fn enter(chosen: Meeting) {

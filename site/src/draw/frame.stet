@@ -6,9 +6,16 @@ import ./pen { Point }
 // How many steps the room takes to get over a near miss.
 pub const gasp_steps = 30
 
-// The instant that a picture shows. The game moves in whole steps, and only the pictures glide, by
-// `fraction` of the way to the next one. `seconds` drives what moves only for show.
-pub data Frame { game: Game, fraction: F64, seconds: F64 }
+// The instant that a picture shows. The game moves in whole steps, and only the pictures glide.
+pub data Frame {
+  game: Game,
+  // How much of the time until the next step has passed.
+  fraction: F64,
+  // This drives what moves only for show.
+  seconds: F64 = 0.0,
+  // The seconds since the corner was struck.
+  celebration: F64? = none,
+}
 
 pub fn Frame.step(self) -> F64 {
   F64(@game.step) + (if @game.phase == :running { @fraction } else { 0.0 })

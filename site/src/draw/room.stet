@@ -1,5 +1,6 @@
 // The meeting room, which is drawn at one size and scaled to fit its canvas.
 import ./audience { draw_corridor, draw_table }
+import ./confetti { draw_confetti }
 import ./frame { Frame }
 import ./logo { logo_color }
 import ./pen { Pen, Point }
@@ -18,5 +19,6 @@ pub fn draw_room(pen: Pen, frame: Frame) {
     draw_presenter(pen, frame)
     draw_corridor(pen, frame)
     draw_table(pen, frame)
+    draw_confetti(pen, frame)
   })
 }

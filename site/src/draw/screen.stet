@@ -2,7 +2,7 @@
 import ../bounce { shape_height, shape_width }
 import ../game { Game }
 import ./colors
-import ./frame { Frame }
+import ./frame { Frame, gasp_steps }
 import ./logo { draw_logo, logo_color }
 import ./pen { Pen, Point }
 
@@ -64,7 +64,18 @@ fn draw_window(pen: Pen, frame: Frame) {
 
   (center, color, unit) = (shape_center(frame), logo_color(game.shape), unit_of(game))
   pen.clipped(window_corner, size, () => pen.glow(center, 130, color))
+  draw_callout(pen, frame, window_corner + size / 2.0)
   draw_logo(pen, center, Point(unit, unit), color)
+}
+
+fn draw_callout(pen: Pen, frame: Frame, at: Point) {
+  if frame.game.phase == :cornered { pen.label("CORNER!", at, 40, colors.corner) }
+  miss = frame.recent_miss() else return
+  age = (frame.step() - F64(miss.step)) / F64(gasp_steps)
+  pen.faded(3.0 * (1.0 - age), () => {
+    pen.label("Missed by {miss.gap}!", at - Point(0, 10.0 + 10.0 * age), 30, colors.near_miss)
+    pen.label("+{miss.watchers_drawn()} watching", at + Point(0, 22.0 - 10.0 * age), 18, colors.text)
+  })
 }
 
 fn draw_edge(pen: Pen, game: Game) {
