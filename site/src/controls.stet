@@ -1,7 +1,25 @@
 // The buttons and the keys that play the game.
+import icons { Icon }
+import widgets/shortcuts { Command, Listener }
 import ./play
 
-live is_playing = play.current.phase == :running
+pub type Shortcut = pause | hurry
+
+pub const commands: List<Command<Shortcut>> = [
+  Command { id: :hurry, label: "Fast-forward", keys: "f" },
+  Command { id: :pause, label: "Pause or resume", keys: "p" },
+]
+
+var listener = Listener()
+
+live is_playing = play.current.phase == :running and not play.is_paused
+
+fn run(shortcut: Shortcut) {
+  match shortcut {
+    :pause => play.toggle_pause()
+    :hurry => play.toggle_hurry()
+  }
+}
 
 // During play, Space is the big button wherever the focus is.
 pub fn hear_key_down(event: KeyEvent) {
@@ -10,6 +28,8 @@ pub fn hear_key_down(event: KeyEvent) {
   } else if event.repeat and event.key is " " | "Enter" {
     // A key that's still down when the meeting ends mustn't press the button that comes next.
     event.prevent_default()
+  } else if not event.repeat and @listener.press(event, commands) is some(shortcut) {
+    run(shortcut)
   }
 }
 
@@ -29,7 +49,16 @@ pub view Controls() {
       :lobby => <button id="start" class="primary big" autofocus on.click={play.start()}>
         "Start the meeting"
       </button>
-      :running => <HoldButton/>
+      :running if play.is_paused => <button class="primary big" autofocus on.click={play.resume()}>
+        "Resume"
+      </button>
+      :running => {
+        <HoldButton/>
+        <button aria-pressed={play.is_hurrying} on.click={play.toggle_hurry()}>
+          <Icon name={icons.fast_forward}/>"Fast-forward"
+        </button>
+        <button on.click={play.pause()}><Icon name={icons.pause}/>"Pause"</button>
+      }
       :cornered | :adjourned => <Afterward/>
     }
   </div>

@@ -57,3 +57,48 @@ test "a key that's held past the end doesn't dismiss the result" {
   tab.press("space")
   expect tab.is_visible("Start the meeting")
 }
+
+test "a pause locks the width and stops the clock, and resuming spends nothing" {
+  tab = start_monday()
+  tab.key_down("space")
+  wait_until_left(tab, 712)
+  tab.press("p")
+  tab.key_repeat("space")
+  tab.key_up("space")
+  wait(2s)
+  expect report(tab)[0] == "Corner in 345 steps"
+  tab.press("space")
+  wait_until_left(tab, 700)
+  expect report(tab)[0] == "Corner in 333 steps" and figure(tab, "adjustments") == 2
+}
+
+test "leaving the tab in the middle of a hold pauses the meeting" {
+  tab = start_monday()
+  tab.key_down("space")
+  wait_until_left(tab, 712)
+  tab.hide()
+  tab.show()
+  wait(2s)
+  expect tab.is_visible("Resume") and report(tab)[0] == "Corner in 345 steps"
+}
+
+test "fast-forward goes five times as fast, until the button is pressed" {
+  tab = start_monday()
+  tab.click("Fast-forward")
+  wait(1s)
+  hurried = figure(tab, "steps-left")
+  expect 595 <= hurried <= 605  // A frame is about five steps.
+  tab.key_down("space")
+  wait(1s)
+  tab.key_up("space")
+  expect 23 <= hurried - figure(tab, "steps-left") <= 25
+  expect tab.attribute("Fast-forward", "aria-pressed") == "false"
+}
+
+test "fast-forward doesn't skip the corner" {
+  tab = start_monday()
+  hold_until_left(tab, 712)
+  tab.press("f")
+  wait(6s)
+  expect report(tab)[0] == "3,883 points" and figure(tab, "steps-left") == 367
+}

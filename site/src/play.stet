@@ -7,10 +7,18 @@ import ./outlook { Outlook, forecast_for }
 // After a stall the game carries on from where it was, and doesn't leap past a width.
 const longest_frame_ms = 100.0
 
+const hurried_speed = 5.0
+
+// The last steps before a corner are never hurried, and the very last are in slow motion.
+const unhurried_steps = 48
+const slow_motion_steps = 8
+
 // What's holding the button down. Only that can let it go, so a stray finger or key does no harm.
 pub type Holder = pointer(id: Int) | keyboard(name: Text)
 
 pub var current = Game(:monday)
+pub var is_paused = false
+pub var is_hurrying = false
 var holder: Holder? = none
 
 // How much of the time until the next step has passed.
@@ -35,18 +43,41 @@ pub fn enter(chosen: Meeting) {
   @current = Game(chosen)
   @fraction = 0.0
   @seconds_since_end = 0.0
+  @is_paused = false
+  @is_hurrying = false
 }
 
 pub fn start() { @current.start() }
 
 pub fn press(with_what: Holder) {
-  if not @current.can_press() { return }
+  if @is_paused or not @current.can_press() { return }
+  @is_hurrying = false
   @holder = with_what
   @current.press()
 }
 
 pub fn release(with_what: Holder) {
   if @holder == with_what { @current.release() }
+}
+
+pub fn pause() {
+  @current.release()
+  @is_paused = @current.phase == :running
+}
+
+pub fn resume() { @is_paused = false }
+pub fn toggle_pause() { if @is_paused { resume() } else { pause() } }
+
+pub fn toggle_hurry() {
+  if @current.phase == :running and not @current.is_held() { @is_hurrying = not @is_hurrying }
+}
+
+// A button that's let go in another window is never reported, and nobody should miss their corner.
+task pause_when_away {
+  loop {
+    await Window.wait_for(["blur", "visibilitychange"])
+    pause()
+  }
 }
 
 task keep_time {
@@ -59,14 +90,24 @@ task keep_time {
 }
 
 fn pass_time(seconds: F64) {
+  if @is_paused { return }
   @seconds_open += seconds
   if @current.is_over() {
     @seconds_since_end += seconds
     return
   }
 
-  @fraction += seconds * F64(steps_per_second)
+  @fraction += seconds * F64(steps_per_second) * speed()
   while @fraction >= 1.0 { take_step() }
+}
+
+fn speed() -> F64 {
+  if @current.is_held() { return 1.0 }
+  match @forecast {
+    :in_time(steps) if steps <= slow_motion_steps => 0.35
+    :in_time(steps) if steps <= unhurried_steps => 1.0
+    else => if @is_hurrying { hurried_speed } else { 1.0 }
+  }
 }
 
 fn take_step() {
