@@ -46,6 +46,17 @@ h1 em {
   font-style: normal;
 }
 
+.week { display: flex; gap: 0.3rem }
+.week button {
+  flex: 1;
+  gap: 0.1rem 0.4rem;
+  border: 1px solid transparent;
+  background: var(--surface);
+  color: var(--quiet);
+}
+.week button:hover { color: white }
+.week [aria-current="true"] { border-color: var(--path); color: white }
+
 /* A canvas takes its size from its box, so that its own pixels can't push the layout about. */
 .picture { position: relative; overflow: hidden }
 .picture canvas { position: absolute; inset: 0; width: 100%; height: 100% }
@@ -101,6 +112,8 @@ figcaption h2 { margin: 0 auto 0 0 }
 
 h2 { color: var(--quiet); font-size: 0.78rem; letter-spacing: 0.1em; text-transform: uppercase }
 
+.best { margin: 0; color: var(--quiet); font-size: 0.85rem }
+
 .figures {
   display: grid;
   grid-template-columns: repeat(3, 1fr);
@@ -118,6 +131,10 @@ h2 { color: var(--quiet); font-size: 0.78rem; letter-spacing: 0.1em; text-transf
 /* The second row is always there, so that the big button stays under the pointer. */
 .controls { display: grid; grid-template: 4.5rem 2.5rem / 1fr 1fr; gap: 0.6rem }
 .controls button { height: 100% }
+.controls button:not(.big) { border-color: var(--line); background: #1d2540 }
+.controls button:not(.big):is(:hover, [aria-pressed="true"]) { border-color: var(--path) }
+.controls [aria-pressed="true"] { color: var(--path) }
+.across { grid-column: 1 / -1 }
 
 .big {
   grid-column: 1 / -1;
@@ -139,6 +156,8 @@ h2 { color: var(--quiet); font-size: 0.78rem; letter-spacing: 0.1em; text-transf
     padding: 0.6rem 0.5rem;
   }
   h1 { font-size: 1.2rem }
+  .week { order: 1; width: 100% }
+  .week button { flex-direction: column; height: auto; min-width: 0; padding: 0.25rem 0; font-size: 0.8rem }
   .room { aspect-ratio: 960 / 500 }
   .panel { gap: 0.5rem; padding: 0.75rem }
   .report { flex: 1 0 7.6rem; gap: 0.25rem; font-size: 0.9rem }

@@ -1,6 +1,7 @@
 import ./controls
 import ./panel { Panel }
 import ./pictures { CloseUp, Room, UnfoldedMap }
+import ./week { Week }
 
 view Page() {
   <main
@@ -8,7 +9,10 @@ view Page() {
     on.keydown={controls.hear_key_down(event)}
     on.keyup={controls.hear_key_up(event)}
   >
-    <header><h1>"Waiting for the " <em>"Corner"</em></h1></header>
+    <header>
+      <h1>"Waiting for the " <em>"Corner"</em></h1>
+      <Week/>
+    </header>
     <Room/>
     <Panel/>
     <UnfoldedMap/>

@@ -17,13 +17,17 @@ test "a late corner comes when it was forecast, and pays" {
   set_time_limit(120s)
   tab = start_monday()
   hold_until_left(tab, 456)
-  expect report(tab)[..2] == ["Corner in 401 steps", "It lands with 55 steps to spare."]
+  expect report(tab) == [
+    "Corner in 401 steps",
+    "It lands with 55 steps to spare.",
+    "That pays 5,320 points, with 8 watching.",
+  ]
   expect tab.name_of(css(".report .stars")) == "3 of 3 stars"
   expect tab.name_of(css("#room")) == "A shape bounces in a window that's 49 by 34."
   wait_until_left(tab, 56)
   expect report(tab)[0] == "Corner in 1 step"
   wait(1s)
-  expect report(tab)[..2]
+  expect report(tab)
     == ["5,320 points", "8 watchers × 665 steps of waiting, with 55 steps to spare."]
   expect tab.texts(css(".figures dd")) == ["55", "8", "2"]
   expect tab.name_of(css(".report .stars")) == "3 of 3 stars"
@@ -33,8 +37,7 @@ test "a corner after the meeting pays nothing, however many are watching" {
   set_time_limit(120s)
   tab = start_monday()
   hold_until_left(tab, 648)
-  expect report(tab)[..2]
-    == ["Corner in 749 steps", "Too late. That's 101 steps after everyone leaves."]
+  expect report(tab) == ["Corner in 749 steps", "Too late. That's 101 steps after everyone leaves."]
   wait_until_left(tab, 0)
   expect report(tab) == ["No corner, no points", "It hit 101 steps later, in an empty room."]
   expect figure(tab, "watching") == 9

@@ -91,11 +91,16 @@ view HoldButton() {
 }
 
 view Afterward() {
-  <button
-    class="primary big"
-    autofocus={play.has_result_sunk_in}
-    on.click={play.enter(play.current.meeting)}
-  >
-    "Try again"
-  </button>
+  live today = play.current.meeting
+
+  if play.current.phase == :cornered and @today.following() is some(tomorrow) {
+    <button class="primary big" autofocus={play.has_result_sunk_in} on.click={play.enter(tomorrow)}>
+      "Next meeting"
+    </button>
+    <button class="across" on.click={play.enter(@today)}>"Try again"</button>
+  } else {
+    <button class="primary big" autofocus={play.has_result_sunk_in} on.click={play.enter(@today)}>
+      "Try again"
+    </button>
+  }
 }

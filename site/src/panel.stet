@@ -1,6 +1,6 @@
 // The words and figures beside the room.
 import ./controls { Controls }
-import ./meeting { Stars }
+import ./meeting { Stars, steps_per_second }
 import ./play
 import ./stars { StarRow }
 
@@ -12,6 +12,7 @@ pub view Panel() {
       :cornered => <Triumph/>
       :adjourned => <Letdown/>
     }
+    <BestSoFar/>
     <dl class="figures">
       <div>
         <dt>"Steps left"</dt><dd id="steps-left">{play.current.steps_left().with_commas()}</dd>
@@ -23,9 +24,19 @@ pub view Panel() {
   </section>
 }
 
+view BestSoFar() {
+  live points = play.bests.best(play.current.meeting).points
+
+  if @points > 0 {
+    <p class="best">"Your best here: {@points.with_commas()} points"</p>
+  }
+}
+
 view Briefing() {
   <div class="report">
-    <h2>{play.current.meeting.title}</h2>
+    <h2>
+      "{play.current.meeting.title} · {play.current.meeting.length / steps_per_second} seconds"
+    </h2>
     <p class="headline">"At this width, it will never hit a corner."</p>
     <p>
       <b>"Hold"</b> " the button or Space to narrow the window. " <b>"Release"</b>
@@ -59,6 +70,11 @@ view Forecast() {
           <p class="headline gold">"Corner in {in_steps(steps)}"</p>
           <StarRow earned={play.current.meeting.stars_for_corner(play.current.step + steps)}/>
           <p>"It lands with {in_steps(@steps_left - steps)} to spare."</p>
+          <p>
+            "That pays "
+            <b>"{play.ahead.ending.payoff().with_commas()} points"</b>
+            ", with {play.ahead.ending.watchers()} watching."
+          </p>
         }
         :too_late(steps) => {
           <p class="headline">"Corner in {in_steps(steps)}"</p>

@@ -1,8 +1,10 @@
 // The meeting that's being played, and the clock that drives it.
+import storage
 import ./draw/frame { Frame }
 import ./game { Game }
 import ./meeting { Meeting, steps_per_second }
 import ./outlook { Outlook, forecast_for }
+import ./records { Records }
 
 // After a stall the game carries on from where it was, and doesn't leap past a width.
 const longest_frame_ms = 100.0
@@ -26,6 +28,9 @@ var fraction = 0.0
 var seconds_since_end = 0.0
 var seconds_open = 0.0
 
+live saved = storage.slot("records", Records {})
+
+pub live bests = @saved.value
 pub live forecast = forecast_for(@current)
 pub live ahead = Outlook(@current)
 
@@ -66,7 +71,10 @@ pub fn pause() {
 }
 
 pub fn resume() { @is_paused = false }
-pub fn toggle_pause() { if @is_paused { resume() } else { pause() } }
+
+pub fn toggle_pause() {
+  if @is_paused { resume() } else { pause() }
+}
 
 pub fn toggle_hurry() {
   if @current.phase == :running and not @current.is_held() { @is_hurrying = not @is_hurrying }
@@ -113,4 +121,9 @@ fn speed() -> F64 {
 fn take_step() {
   @current.advance()
   @fraction = if @current.is_over() { 0.0 } else { @fraction - 1.0 }
+  if @current.phase == :cornered { save_result(@current) }
+}
+
+fn save_result(ended: Game) {
+  @saved.change(it => it.add(ended.meeting, ended.payoff(), ended.stars()))
 }

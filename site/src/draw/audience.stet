@@ -29,7 +29,12 @@ fn draw_watcher(pen: Pen, frame: Frame, who: Int, at: Point, scale: F64) {
     else => 1.5 * (frame.seconds * 1.3 + F64(who) * 2.0).sin()
   }
 
-  draw_person(pen, Person { who, mood, gaze: shape_center(frame) - at }, at - Point(0, lift * scale), scale)
+  draw_person(
+    pen,
+    Person { who, mood, gaze: shape_center(frame) - at },
+    at - Point(0, lift * scale),
+    scale,
+  )
 }
 
 pub fn draw_table(pen: Pen, frame: Frame) {
@@ -68,11 +73,20 @@ pub fn draw_corridor(pen: Pen, frame: Frame) {
       draw_watcher(pen, frame, seats.size + place, glass_corner + at, 0.66)
     }
 
-    pen.line([glass_corner + Point(-20, 170), glass_corner + Point(150, -30)], "#ffffff10", width: 46.0)
+    pen.line(
+      [glass_corner + Point(-20, 170), glass_corner + Point(150, -30)],
+      "#ffffff10",
+      width: 46.0,
+    )
   })
 
   sign = if crowd > corridor_room { "AND {crowd - corridor_room} MORE" } else { "CORRIDOR" }
-  pen.label(sign, glass_corner + Point(glass_size.x / 2.0, -17), 12, if crowd > 0 { colors.near_miss } else { colors.muted })
+  pen.label(
+    sign,
+    glass_corner + Point(glass_size.x / 2.0, -17),
+    12,
+    if crowd > 0 { colors.near_miss } else { colors.muted },
+  )
 }
 
 fn draw_water_cooler(pen: Pen, at: Point) {

@@ -43,9 +43,15 @@ fn draw_images(pen: Pen, tile: Point, here: Point) {
       corner = Point(F64(column) * tile.x, F64(row) * tile.y)
       mirror = Point(mirroring(column), mirroring(row))
       pen.box(corner, tile, if mirror.x == mirror.y { "#5670d81c" } else { "#5670d838" })
-      pen.placed(corner + tile / 2.0, mirror, () => draw_logo(pen, here - tile / 2.0, logo_unit, "#56659c"))
+      pen.placed(
+        corner + tile / 2.0,
+        mirror,
+        () => draw_logo(pen, here - tile / 2.0, logo_unit, "#56659c"),
+      )
     }
   }
 }
 
-fn mirroring(walls_crossed: Int) -> F64 { if walls_crossed % 2 == 0 { 1.0 } else { -1.0 } }
+fn mirroring(walls_crossed: Int) -> F64 {
+  if walls_crossed % 2 == 0 { 1.0 } else { -1.0 }
+}

@@ -22,9 +22,13 @@ pub fn Frame.step(self) -> F64 {
 }
 
 // How the shape's position changes on its next step.
-pub fn Frame.direction(self) -> Point { Point(sign_of(@game.shape.across), sign_of(@game.shape.down)) }
+pub fn Frame.direction(self) -> Point {
+  Point(sign_of(@game.shape.across), sign_of(@game.shape.down))
+}
 
-fn sign_of(axis: Axis) -> F64 { if axis.heading == :forward { 1.0 } else { -1.0 } }
+fn sign_of(axis: Axis) -> F64 {
+  if axis.heading == :forward { 1.0 } else { -1.0 }
+}
 
 pub fn Frame.position(self) -> Point {
   Point(F64(@game.shape.across.position), F64(@game.shape.down.position)) + @direction() * @fraction

@@ -5,7 +5,11 @@ import ./pen { Pen, Point }
 pub type Mood = dozing | droning | watching | gasping | cheering | glum
 
 const skins: List<Text> = ["#e8b48c", "#a9714b", "#f5d0b0", "#7d4f33", "#cf9668"]
-const hairs: List<Text> = ["#5b3a24", "#17131a", "#d9a441", "#2b2024", "#b8bcc9", "#a8442a", "#3a2a20"]
+
+const hairs: List<Text> = [
+  "#5b3a24", "#17131a", "#d9a441", "#2b2024", "#b8bcc9", "#a8442a", "#3a2a20",
+]
+
 const shirts: List<Text> = ["#2fae9c", "#d9694f", "#6c7fe0", "#d9ac45", "#b466c4", "#5da35f"]
 const ink = "#1c1420"
 

@@ -47,7 +47,11 @@ fn remark(frame: Frame) -> Text {
   closing = game.meeting.first_step_for(3)
   match game.phase {
     :lobby => "Can everyone\nsee my screen?"
-    :running => if game.step < closing { remarks[game.step * remarks.size / closing] } else { "So, to\nwrap up…" }
+    :running => if game.step < closing {
+      remarks[game.step * remarks.size / closing]
+    } else {
+      "So, to\nwrap up…"
+    }
     :cornered => "Wow! I knew you'd\nlove that slide."
     :adjourned => "Great. I'll book\na follow-up."
   }
@@ -61,8 +65,14 @@ pub fn draw_presenter(pen: Pen, frame: Frame) {
   pen.line([at + Point(26, 44), at + Point(54, 66), at + Point(70, 36)], "#5667c4", width: 15.0)
   pen.disc(at + Point(72, 31), 8.5, "#f5d0b0")
   draw_person(pen, Person { who: 32, mood, gaze: Point(1, 1) }, at, 1.05)
-  pen.polygon([Point(-12, 29), Point(0, 33), Point(12, 29), Point(0, 48)].map(tip => at + tip), colors.text)
-  pen.polygon([Point(0, 35), Point(7, 78), Point(0, 87), Point(-7, 78)].map(tip => at + tip), "#c2415a")
+  pen.polygon(
+    [Point(-12, 29), Point(0, 33), Point(12, 29), Point(0, 48)].map(tip => at + tip),
+    colors.text,
+  )
+  pen.polygon(
+    [Point(0, 35), Point(7, 78), Point(0, 87), Point(-7, 78)].map(tip => at + tip),
+    "#c2415a",
+  )
   draw_speech(pen, remark(frame))
 }
 

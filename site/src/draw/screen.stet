@@ -74,7 +74,12 @@ fn draw_callout(pen: Pen, frame: Frame, at: Point) {
   age = (frame.step() - F64(miss.step)) / F64(gasp_steps)
   pen.faded(3.0 * (1.0 - age), () => {
     pen.label("Missed by {miss.gap}!", at - Point(0, 10.0 + 10.0 * age), 30, colors.near_miss)
-    pen.label("+{miss.watchers_drawn()} watching", at + Point(0, 22.0 - 10.0 * age), 18, colors.text)
+    pen.label(
+      "+{miss.watchers_drawn()} watching",
+      at + Point(0, 22.0 - 10.0 * age),
+      18,
+      colors.text,
+    )
   })
 }
 

@@ -1,0 +1,20 @@
+// The calendar of meetings to choose from, with the best result in each.
+import ./meeting { Meeting }
+import ./play
+import ./stars { StarRow }
+
+fn choose(day: Meeting) {
+  play.enter(day)
+  Window.focus("start")
+}
+
+pub view Week() {
+  <nav class="week" aria-label="The week's meetings">
+    for day in Meeting.all {
+      <button id={day.name} aria-current={day == play.current.meeting} on.click={choose(day)}>
+        {day.day}
+        <StarRow earned={play.bests.best(day).stars}/>
+      </button>
+    }
+  </nav>
+}

@@ -1,0 +1,44 @@
+import test_tabs { BrowserTab, css, wait }
+import ./player { figure, hold_until_left, open_game, report, start_monday }
+
+with test_tabs
+
+// This corner comes on step 353, with 11 watching.
+fn win_one_star(tab: BrowserTab) {
+  hold_until_left(tab, 712)
+  tab.press("f")
+  wait(6s)
+}
+
+test "a win is remembered for its own meeting, and leads on to the next" {
+  set_time_limit(120s)
+  tab = start_monday()
+  win_one_star(tab)
+  tab.click("Next meeting")
+  expect figure(tab, "steps-left") == 960 and tab.count(css(".best")) == 0
+  tab.reload()
+  expect tab.texts(css(".best")) == ["Your best here: 3,883 points"]
+  expect tab.name_of(css("#monday .stars")) == "1 of 3 stars"
+  expect tab.name_of(css("#tuesday .stars")) == "0 of 3 stars"
+}
+
+test "more points don't cost the stars of an earlier try" {
+  set_time_limit(120s)
+  tab = start_monday()
+  tab.store(:local, "records", `{"by_meeting":{"monday":{"points":700,"stars":3}}}`)
+  win_one_star(tab)
+  expect tab.texts(css(".best")) == ["Your best here: 3,883 points"]
+  expect tab.name_of(css("#monday .stars")) == "3 of 3 stars"
+}
+
+test "choosing another day in the middle of a hold starts it afresh" {
+  tab = start_monday()
+  tab.key_down("space")
+  wait(200ms)
+  tab.click(css("#friday"))
+  tab.key_up("space")
+  wait(200ms)
+  expect tab.texts(css(".figures dd")) == ["1,440", "1", "3"]
+  expect tab.is_focused("Start the meeting")
+  expect tab.name_of(css("#room")) == "A shape bounces in a window that's 88 by 44."
+}
