@@ -1,6 +1,8 @@
+import icons { Icon }
 import ./controls
 import ./panel { Panel }
 import ./pictures { CloseUp, Room, UnfoldedMap }
+import ./sound
 import ./week { Week }
 
 view Page() {
@@ -12,6 +14,13 @@ view Page() {
     <header>
       <h1>"Waiting for the " <em>"Corner"</em></h1>
       <Week/>
+      <button
+        class="icon ghost"
+        aria-label={if sound.is_on { "Mute" } else { "Unmute" }}
+        on.click={sound.toggle()}
+      >
+        <Icon name={if sound.is_on { icons.volume_2 } else { icons.volume_x }}/>
+      </button>
     </header>
     <Room/>
     <Panel/>

@@ -44,3 +44,12 @@ test "a corner after the meeting pays nothing, however many are watching" {
   tab.click("Try again")
   expect tab.texts(css(".figures dd")) == ["720", "1", "3"]
 }
+
+test "muting lasts through a reload" {
+  tab = open_game()
+  tab.click("Mute")
+  tab.reload()
+  expect tab.is_visible("Unmute")
+  tab.press("m")
+  expect tab.is_visible("Mute")
+}

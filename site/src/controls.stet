@@ -2,12 +2,14 @@
 import icons { Icon }
 import widgets/shortcuts { Command, Listener }
 import ./play
+import ./sound
 
-pub type Shortcut = pause | hurry
+pub type Shortcut = pause | hurry | mute
 
 pub const commands: List<Command<Shortcut>> = [
   Command { id: :hurry, label: "Fast-forward", keys: "f" },
   Command { id: :pause, label: "Pause or resume", keys: "p" },
+  Command { id: :mute, label: "Sound on or off", keys: "m" },
 ]
 
 var listener = Listener()
@@ -18,6 +20,7 @@ fn run(shortcut: Shortcut) {
   match shortcut {
     :pause => play.toggle_pause()
     :hurry => play.toggle_hurry()
+    :mute => sound.toggle()
   }
 }
 

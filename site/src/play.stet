@@ -1,10 +1,12 @@
 // The meeting that's being played, and the clock that drives it.
 import storage
+import ./cues { cue_for }
 import ./draw/frame { Frame }
 import ./game { Game }
 import ./meeting { Meeting, steps_per_second }
 import ./outlook { Outlook, forecast_for }
 import ./records { Records }
+import ./sound
 
 // After a stall the game carries on from where it was, and doesn't leap past a width.
 const longest_frame_ms = 100.0
@@ -52,7 +54,10 @@ pub fn enter(chosen: Meeting) {
   @is_hurrying = false
 }
 
-pub fn start() { @current.start() }
+pub fn start() {
+  sound.prepare()
+  @current.start()
+}
 
 pub fn press(with_what: Holder) {
   if @is_paused or not @current.can_press() { return }
@@ -119,7 +124,9 @@ fn speed() -> F64 {
 }
 
 fn take_step() {
+  before = copy @current
   @current.advance()
+  if cue_for(before, @current) is some(cue) { sound.make(cue) }
   @fraction = if @current.is_over() { 0.0 } else { @fraction - 1.0 }
   if @current.phase == :cornered { save_result(@current) }
 }

@@ -1,0 +1,14 @@
+import ./game { started }
+
+test "a meeting sounds its notch, each near miss, and then its corner just once" {
+  var game = started(:monday), heard = List<Cue>()
+  game.press()
+  for _ in 0..720 {
+    before = copy game
+    game.advance()
+    game.release()
+    if cue_for(before, game) is some(cue) and cue != :bounce { heard.push(cue) }
+  }
+
+  expect heard == [:notch(1), :gasp, :gasp, :gasp, :gasp, :fanfare]
+}
