@@ -149,6 +149,11 @@ h2 { color: var(--quiet); font-size: 0.78rem; letter-spacing: 0.1em; text-transf
 .big.held { translate: 0 4px; box-shadow: 0 0 1.5rem #5eead466 }
 .big[aria-disabled="true"] { background: var(--line); color: #c3cbe4; box-shadow: none; opacity: 1 }
 
+.help { width: min(38rem, 94vw); max-width: none; background: var(--surface); font-size: 0.95rem }
+.help h2 { outline: none }
+.help .headline { color: white }
+.help li + li { margin-top: 0.6rem }
+
 @media (max-width: 50rem) {
   .game {
     grid-template: "top" auto "room" auto "map" 10rem "panel" auto "close-up" 13rem / minmax(0, 1fr);

@@ -1,5 +1,6 @@
 import icons { Icon }
 import ./controls
+import ./help { Help }
 import ./panel { Panel }
 import ./pictures { CloseUp, Room, UnfoldedMap }
 import ./sound
@@ -21,10 +22,14 @@ view Page() {
       >
         <Icon name={if sound.is_on { icons.volume_2 } else { icons.volume_x }}/>
       </button>
+      <button class="icon ghost" aria-label="How to play" on.click={help.open()}>
+        <Icon name={icons.circle_question_mark}/>
+      </button>
     </header>
     <Room/>
     <Panel/>
     <UnfoldedMap/>
     <CloseUp/>
+    <Help/>
   </main>
 }

@@ -53,3 +53,15 @@ test "muting lasts through a reload" {
   tab.press("m")
   expect tab.is_visible("Mute")
 }
+
+test "reading the rules pauses the meeting" {
+  tab = start_monday()
+  wait_until_left(tab, 712)
+  tab.click("How to play")
+  tab.press("p")
+  wait(2s)
+  tab.click("Got it")
+  expect figure(tab, "steps-left") == 712
+  tab.click("Resume")
+  wait_until_left(tab, 705)
+}
