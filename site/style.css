@@ -154,7 +154,19 @@ h2 { color: var(--quiet); font-size: 0.78rem; letter-spacing: 0.1em; text-transf
 .help .headline { color: white }
 .help li + li { margin-top: 0.6rem }
 
-@media (max-width: 50rem) {
+@media (max-width: 64rem) {
+  .game {
+    grid-template:
+      "top top" auto
+      "room panel" minmax(14rem, 1fr)
+      "map panel" 11.5rem
+      "close-up close-up" 11rem
+      / minmax(0, 1fr) 19.5rem;
+  }
+  .week button { flex-direction: column; height: auto; min-width: 0; padding: 0.25rem 0.5rem; font-size: 0.8rem }
+}
+
+@media (max-width: 46rem) {
   .game {
     grid-template: "top" auto "room" auto "map" 10rem "panel" auto "close-up" 13rem / minmax(0, 1fr);
     gap: 0.5rem;
@@ -162,7 +174,6 @@ h2 { color: var(--quiet); font-size: 0.78rem; letter-spacing: 0.1em; text-transf
   }
   h1 { font-size: 1.2rem }
   .week { order: 1; width: 100% }
-  .week button { flex-direction: column; height: auto; min-width: 0; padding: 0.25rem 0; font-size: 0.8rem }
   .room { aspect-ratio: 960 / 500 }
   .panel { gap: 0.5rem; padding: 0.75rem }
   .report { flex: 1 0 7.6rem; gap: 0.25rem; font-size: 0.9rem }
@@ -170,5 +181,6 @@ h2 { color: var(--quiet); font-size: 0.78rem; letter-spacing: 0.1em; text-transf
   .headline { font-size: 1.15rem }
   .figures { padding-top: 0.4rem }
   .figures dd { font-size: 1.2rem }
-  .controls { grid-template-rows: 3.4rem 2.5rem }
+  .controls { order: -1; grid-template-rows: 3.4rem 2.5rem }
+  .controls:has(> :only-child) { grid-template-rows: 3.4rem; margin-bottom: 0.5rem }
 }

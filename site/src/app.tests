@@ -65,3 +65,20 @@ test "reading the rules pauses the meeting" {
   tab.click("Resume")
   wait_until_left(tab, 705)
 }
+
+test "the page fits a small phone, and the button stays under the finger" {
+  tab = start_monday()
+  tab.resize(340, 720)
+  before = tab.bounding_box(css("#hold"))
+  hold_until_left(tab, 712)
+  wait(500ms)
+  expect tab.bounding_box(css("#hold")) == before and before.y + before.height <= 720.0
+  expect not tab.overflows_horizontally(css("html"))
+}
+
+test "the page survives being used at random" {
+  set_time_limit(240s)
+  tab = open_game()
+  tab.set_frame_rate(5)
+  tab.run_random_steps(40)
+}

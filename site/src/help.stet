@@ -20,18 +20,22 @@ pub view Help() {
     <ul>
       <li>
         <b>"Hold"</b> " the big button or Space, and the window's edge slides in. "
-        <b>"Release"</b> " to lock the width and get an exact forecast. You can do that three times, and the edge never goes back."
+        <b>"Release"</b>
+        " to lock the width and get an exact forecast. You can do that three times, and the edge never goes back."
       </li>
       <li>
-        <b class="teal">"The map"</b> " mirrors the window in each wall, so the bouncing path becomes one straight line. "
+        <b class="teal">"The map"</b>
+        " mirrors the window in each wall, so the bouncing path becomes one straight line. "
         "Every dot is a corner. The white ring shows where one more nudge would put the hit."
       </li>
       <li>
-        <b class="pink">"Near misses"</b> " draw watchers: four for missing by one step, down to one for missing by four. "
+        <b class="pink">"Near misses"</b>
+        " draw watchers: four for missing by one step, down to one for missing by four. "
         "A width that never hits can gather a crowd, if you save an adjustment to finish."
       </li>
       <li>
-        <b class="gold">"A corner"</b> " is both walls on the same step, and the first one ends the round. "
+        <b class="gold">"A corner"</b>
+        " is both walls on the same step, and the first one ends the round. "
         "It pays the watchers times the steps waited. It earns two stars in the meeting's last quarter, and three in its last tenth."
       </li>
     </ul>

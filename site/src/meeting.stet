@@ -4,12 +4,12 @@ import ./bounce { Axis, Bounce, Span }
 pub const steps_per_second = 24
 
 // `length` is in steps, and `pace` is the steps that the edge takes to slide by one.
-pub table Meeting | day: Str | title: Str            | length: Int | pace: Int | across: Span | down: Span {
-  monday          | "Mon"    | "Quick stand-up"      | 720         | 16        | 54           | 26
-  tuesday         | "Tue"    | "Budget review"       | 960         | 14        | 58           | 28
-  wednesday       | "Wed"    | "Roadmap sync"        | 1080        | 12        | 69           | 33
-  thursday        | "Thu"    | "Compliance training" | 1200        | 10        | 75           | 35
-  friday          | "Fri"    | "All hands"           | 1440        | 8         | 76           | 36
+pub table Meeting | day: Str | title: Str        | length: Int | pace: Int | across: Span | down: Span {
+  monday          | "Mon"    | "Quick stand-up"  | 720         | 16        | 54           | 26
+  tuesday         | "Tue"    | "Budget review"   | 960         | 14        | 58           | 28
+  wednesday       | "Wed"    | "Roadmap sync"    | 1080        | 12        | 69           | 33
+  thursday        | "Thu"    | "Safety training" | 1200        | 10        | 75           | 35
+  friday          | "Fri"    | "All hands"       | 1440        | 8         | 76           | 36
 }
 
 pub fn Meeting.following(self) -> Meeting? { Meeting.all.get(Int(self) + 1) }

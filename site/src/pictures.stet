@@ -45,6 +45,8 @@ pub view UnfoldedMap() {
         on.mount={await keep_painting(element, pen => draw_map(pen, play.this_frame(), play.ahead))}
       ></canvas>
     </div>
+    // The forecast counts down too fast to be read aloud, but this changes only with the width.
+    <p class="sr-only" role="status">{map_in_words()}</p>
   </figure>
 }
 

@@ -26,6 +26,13 @@ fn Layout.new(size: Point, meeting: Meeting) -> Layout {
   Layout { size, line_y: (size.y - ruler_height) / 2.0, step_width }
 }
 
+// A small map has smaller marks, and no room to label them all.
+fn Layout.is_roomy(self) -> Bool { @size.x > 560.0 }
+
+fn Layout.mark_scale(self) -> F64 {
+  if @is_roomy() { 1.0 } else { 0.6 }
+}
+
 fn Layout.on_line(self, step: F64) -> Point { Point(left_margin + step * @step_width, @line_y) }
 
 fn Layout.place(self, corner: Corner, now: Int) -> Point {
@@ -64,7 +71,7 @@ fn draw_tiles(pen: Pen, layout: Layout, game: Game) {
   }
 
   for tile in tiles {
-    pen.disc(layout.place(tile.corners[0], game.step), 1.8, "#7583b8")
+    pen.disc(layout.place(tile.corners[0], game.step), 1.8 * layout.mark_scale(), "#7583b8")
   }
 }
 
@@ -104,8 +111,10 @@ fn draw_ruler(pen: Pen, layout: Layout, meeting: Meeting) {
 fn draw_near_miss(pen: Pen, layout: Layout, miss: NearMiss, is_past: Bool) {
   at = layout.on_line(F64(miss.step))
   pen.faded(if is_past { 0.5 } else { 1.0 }, () => {
-    pen.disc(at, 3.0 + F64(miss.watchers_drawn()), colors.near_miss)
-    pen.label("+{miss.watchers_drawn()}", at - Point(0, 16), 11, colors.near_miss)
+    pen.disc(at, (3.0 + F64(miss.watchers_drawn())) * layout.mark_scale(), colors.near_miss)
+    if layout.is_roomy() {
+      pen.label("+{miss.watchers_drawn()}", at - Point(0, 16), 11, colors.near_miss)
+    }
   })
 }
 
@@ -121,5 +130,4 @@ fn draw_hit(pen: Pen, at: Point) {
     [Point(0, -18), Point(14, 0), Point(0, 18), Point(-14, 0)].map(tip => at + tip),
     colors.corner,
   )
-  pen.label("CORNER", at - Point(0, 32), 12, colors.corner)
 }

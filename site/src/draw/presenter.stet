@@ -28,7 +28,7 @@ fn script(meeting: Meeting) -> List<Text> {
     ]
     :thursday => [
       "Module one of\nnineteen: ladders.",
-      "Is a pen a gift?\nIt depends.",
+      "Is a pen a hazard?\nIt depends.",
       "Please don't email\nyour password.",
       "Yes, there will\nbe a quiz.",
     ]
