@@ -5,6 +5,8 @@ import ./orbit { after, is_wall_due, multiples_leave_no_remainder, walls_come_wh
 // Returns the steps to the next corner, or none if there will never be one.
 pub fn steps_to_corner(bounce: Bounce) -> Int? {
   claim if result is some(steps) { steps >= 1 and after(bounce, steps).is_in_corner() }
+
+  // With the lemma below, this makes it the first corner, and makes none mean never.
   claim every crossing in 0..bounce.down.span {
     steps = bounce.across.steps_to_wall() + crossing * bounce.across.span
     if is_wall_due(bounce.down, steps) { result is some(forecast) and forecast <= steps }

@@ -33,7 +33,11 @@ pub type Game {
     :adjourned => @step == @meeting.length and not @shape.is_in_corner()
   }
 
-pub fn Game.new(meeting: Meeting) -> Game { Game { meeting, shape: meeting.opening() } }
+pub fn Game.new(meeting: Meeting) -> Game {
+  claim result.phase == :lobby and result.adjustments_left == 3
+
+  Game { meeting, shape: meeting.opening() }
+}
 
 pub fn Game.is_over(self) -> Bool { @phase is :cornered | :adjourned }
 pub fn Game.is_held(self) -> Bool { @edge != :locked }
@@ -67,6 +71,7 @@ pub fn Game.can_press(self) -> Bool {
 
 pub fn Game.press(edit self) {
   claim identical(self, Game { ..old self, edge: @edge })
+  claim @edge == (if old @can_press() { :pressed } else { old @edge })
 
   if @can_press() { @edge = :pressed }
 }
@@ -84,7 +89,7 @@ pub fn Game.advance(edit self) {
   spec is_near_miss = old @phase == :running and gap_of(moved) is not none
 
   claim @meeting == old @meeting
-  claim if old @is_over() { identical(self, old self) }
+  claim if old @is_over() { identical(self, old self) } else { @shape.down == moved.down }
   claim if old @phase == :running {
     @step == old @step + 1 and (@phase == :cornered) == moved.is_in_corner()
   }
