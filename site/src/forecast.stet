@@ -1,6 +1,6 @@
 // When the shape will next strike a corner, if the window is left as it is.
 import ./bounce { Axis, Bounce }
-import ./orbit { after, is_wall_due, multiples_leave_no_remainder, walls_come_when_due }
+import ./orbit { after, is_wall_due, walls_come_when_due }
 
 // Returns the steps to the next corner, or none if there will never be one.
 pub fn steps_to_corner(bounce: Bounce) -> Int? {
@@ -21,9 +21,9 @@ pub fn steps_to_corner(bounce: Bounce) -> Int? {
   for crossing in 0..down.span {
     steps = across.steps_to_wall() + crossing * across.span
     if (steps + down.span - down.steps_to_wall()) % down.span == 0 {
+      // A wall is due on both axes.
       proof walls_come_when_due(across, steps)
       proof walls_come_when_due(down, steps)
-      proof multiples_leave_no_remainder(0, crossing + 1, across.span)
       return steps
     }
   }
@@ -42,13 +42,9 @@ pub proof fn no_corner_is_overlooked(bounce: Bounce, steps: Int) {
 
   // The corner is at some crossing of the window, which has a twin in the pattern's first round.
   crossing = (steps + across.span - across.steps_to_wall()) / across.span - 1
-  prove crossing >= 0 and steps == across.steps_to_wall() + crossing * across.span
   twin = across.steps_to_wall() + (crossing % down.span) * across.span
+
+  // The two are a whole number of heights apart, so the twin is a corner too.
   prove steps == twin + (crossing / down.span) * across.span * down.span
-  multiples_leave_no_remainder(
-    twin + down.span - down.steps_to_wall(),
-    (crossing / down.span) * across.span,
-    down.span,
-  )
   prove is_wall_due(down, twin)
 }

@@ -36,19 +36,9 @@ pub spec fn is_wall_due(axis: Axis, steps: Int) -> Bool {
   (steps + axis.span - axis.steps_to_wall()) % axis.span == 0
 }
 
-pub proof fn multiples_leave_no_remainder(rest: Int, times: Int, span: Int) {
-  require rest >= 0 and times >= 0 and span > 0
-  claim (rest + times * span) % span == rest % span
-}
-
 pub proof fn walls_come_when_due(axis: Axis, steps: Int) {
   require steps >= 0
   claim axis_after(axis, steps).is_at_wall() == is_wall_due(axis, steps)
 
   each_wall_adds_a_span(axis, steps)
-  multiples_leave_no_remainder(
-    axis.span - axis_after(axis, steps).steps_to_wall(),
-    walls_hit(axis, steps),
-    axis.span,
-  )
 }

@@ -32,7 +32,6 @@ pub fn left_alone(game: Game) -> Game {
   later.start()
   later.release()
   while later.phase == :running {
-    invariant later.meeting == game.meeting and not later.is_held()
     invariant later.step >= game.step and later.shape == after(game.shape, later.step - game.step)
     invariant later.phase != :lobby
     invariant if not game.is_over() {

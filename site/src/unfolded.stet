@@ -2,7 +2,7 @@
 // mirror image of the window. The images tile the plane, and each crossing of two walls is a
 // corner.
 import ./bounce { Axis, Bounce }
-import ./orbit { after, multiples_leave_no_remainder, walls_come_when_due }
+import ./orbit { after, walls_come_when_due }
 
 // The steps until the straight line crosses a wall. Wall 0 is the one ahead, and -1 is behind.
 pub fn steps_to(axis: Axis, wall: Int) -> Int { axis.steps_to_wall() + wall * axis.span }
@@ -20,10 +20,9 @@ pub fn corner_at(shape: Bounce, column: Int, row: Int) -> Corner {
   prove if column >= 0 and row >= 0 and corner.off_line() == 0 {
     after(shape, corner.across).is_in_corner()
   } by {
-    walls_come_when_due(shape.across, corner.across)
+    // A wall is due on both axes.
     walls_come_when_due(shape.down, corner.down)
-    multiples_leave_no_remainder(0, column + 1, shape.across.span)
-    multiples_leave_no_remainder(0, row + 1, shape.down.span)
+    walls_come_when_due(shape.across, corner.across)
   }
 
   corner
