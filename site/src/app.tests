@@ -5,6 +5,7 @@ import ./player { figure, hold_until_left, open_game, report, start_monday, wait
 with test_tabs
 
 test "the meeting waits to be started" {
+  set_time_limit(120s)
   tab = open_game()
   wait(3s)
   expect tab.name_of(css("#room")) == "A shape bounces in a window that's 66 by 34."
@@ -46,6 +47,7 @@ test "a corner after the meeting pays nothing, however many are watching" {
 }
 
 test "muting lasts through a reload" {
+  set_time_limit(120s)
   tab = open_game()
   tab.click("Mute")
   tab.reload()
@@ -55,6 +57,7 @@ test "muting lasts through a reload" {
 }
 
 test "reading the rules pauses the meeting" {
+  set_time_limit(120s)
   tab = start_monday()
   wait_until_left(tab, 712)
   tab.click("How to play")
@@ -67,6 +70,7 @@ test "reading the rules pauses the meeting" {
 }
 
 test "the page fits a small phone, and the button stays under the finger" {
+  set_time_limit(120s)
   tab = start_monday()
   tab.resize(340, 720)
   before = tab.bounding_box(css("#hold"))

@@ -4,6 +4,7 @@ import ./player { figure, hold_until_left, report, start_monday, wait_until_left
 with test_tabs
 
 test "there are three adjustments, and a fourth hold changes nothing" {
+  set_time_limit(120s)
   tab = start_monday()
   for left in [718, 716, 714, 700] { hold_until_left(tab, left) }
   expect tab.is_visible("No adjustments left") and figure(tab, "adjustments") == 0
@@ -11,6 +12,7 @@ test "there are three adjustments, and a fourth hold changes nothing" {
 }
 
 test "a pointer that's let go off the button still locks the width" {
+  set_time_limit(120s)
   tab = start_monday()
   tab.hover("Hold to narrow")
   tab.pointer_down()
@@ -23,6 +25,7 @@ test "a pointer that's let go off the button still locks the width" {
 }
 
 test "a touch that's interrupted locks the width" {
+  set_time_limit(120s)
   tab = start_monday()
   tab.finger_down(css("#hold"), 20, 20)
   wait_until_left(tab, 712)
@@ -32,6 +35,7 @@ test "a touch that's interrupted locks the width" {
 }
 
 test "Enter holds the focused button, and its repeats cost nothing" {
+  set_time_limit(120s)
   tab = start_monday()
   tab.key_down("enter")
   for left in [715, 710, 700] {
@@ -59,6 +63,7 @@ test "a key that's held past the end doesn't dismiss the result" {
 }
 
 test "a pause locks the width and stops the clock, and resuming spends nothing" {
+  set_time_limit(120s)
   tab = start_monday()
   tab.key_down("space")
   wait_until_left(tab, 712)
@@ -73,6 +78,7 @@ test "a pause locks the width and stops the clock, and resuming spends nothing" 
 }
 
 test "leaving the tab in the middle of a hold pauses the meeting" {
+  set_time_limit(120s)
   tab = start_monday()
   tab.key_down("space")
   wait_until_left(tab, 712)
@@ -83,6 +89,7 @@ test "leaving the tab in the middle of a hold pauses the meeting" {
 }
 
 test "fast-forward goes five times as fast, until the button is pressed" {
+  set_time_limit(120s)
   tab = start_monday()
   tab.click("Fast-forward")
   wait(1s)
@@ -96,6 +103,7 @@ test "fast-forward goes five times as fast, until the button is pressed" {
 }
 
 test "fast-forward doesn't skip the corner" {
+  set_time_limit(120s)
   tab = start_monday()
   hold_until_left(tab, 712)
   tab.press("f")

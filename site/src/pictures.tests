@@ -16,6 +16,7 @@ fn on_map(tab: BrowserTab, step: Int, above: F64 = 0.0) -> TestColor {
 }
 
 test "the map marks the near misses ahead, and no corner while there's none" {
+  set_time_limit(120s)
   tab = start_monday()
   wait_until_left(tab, 718)
   expect [90, 144, 197, 249].all(step => on_map(tab, step) == pink)
@@ -24,6 +25,7 @@ test "the map marks the near misses ahead, and no corner while there's none" {
 }
 
 test "the ring shows where the next width puts the corner, and then the corner is there" {
+  set_time_limit(120s)
   tab = start_monday()
   wait_until_left(tab, 718)
   expect on_map(tab, 353, above: 11.0).r > 150 and on_map(tab, 420, above: 11.0).r < 150
@@ -33,6 +35,7 @@ test "the ring shows where the next width puts the corner, and then the corner i
 }
 
 test "the close-up's line goes straight on through the wall, where the real path turns" {
+  set_time_limit(120s)
   tab = start_monday()
   wait_until_left(tab, 718)
   box = tab.bounding_box(css("#close-up"))

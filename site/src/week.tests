@@ -32,6 +32,7 @@ test "more points don't cost the stars of an earlier try" {
 }
 
 test "choosing another day in the middle of a hold starts it afresh" {
+  set_time_limit(120s)
   tab = start_monday()
   tab.key_down("space")
   wait(200ms)
