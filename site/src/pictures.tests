@@ -83,3 +83,20 @@ test "the shape comes to rest in the narrowed window's corner" {
   expect in_room(tab, 220.0 + 53.6 * unit, 52.0 + 7.4 * unit) == gold
   expect in_room(tab, 220.0 + 52.0 * unit, 52.0 + 0.7 * unit) != gold
 }
+
+test "as time passes, the map's corners stay where they are and the clock empties" {
+  set_time_limit(120s)
+  tab = start_monday()
+  wait_until_left(tab, 600)
+
+  // The line crosses a side wall on step 36 + 54i, and the top or the bottom on step 15 + 26j.
+  line_y = (tab.bounding_box(css("#map")).height - 24.0) / 2.0
+  for (side, end) in [(468, 405), (360, 431), (522, 457)] {
+    (step, above) = ((side + end) / 2, F64(side - end) * line_y / 100.0)
+    expect on_map(tab, step, above: above).b > 110 and on_map(tab, step + 8, above: above).b < 110
+  }
+
+  // It's ten past, so five past has gone and five to hasn't.
+  expect in_room(tab, 113, 45) == TestColor { r: 223, g: 228, b: 245, a: 255 }
+  expect in_room(tab, 87, 45) == TestColor { r: 159, g: 176, b: 227, a: 255 }
+}
