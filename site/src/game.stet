@@ -1,7 +1,7 @@
 // One meeting, from the lobby to its end.
 import ./bounce { Axis, Bounce }
 import ./meeting { Meeting, Stars }
-import ./near_miss { NearMiss, gap_of }
+import ./near_miss { NearMiss, gap_of, watchers_earned }
 
 pub const adjustments_allowed = 3
 pub const narrowest_span = 24
@@ -27,14 +27,14 @@ pub type Game {
   claim if @edge != :locked { @phase == :running }
   claim 0 <= @step <= @meeting.length
   claim match @phase {
-    :lobby => @step == 0
+    :lobby => @step == 0 and @near_misses.is_empty()
     :running => @step < @meeting.length
     :cornered => @step > 0 and @shape.is_in_corner()
     :adjourned => @step == @meeting.length and not @shape.is_in_corner()
   }
 
 pub fn Game.new(meeting: Meeting) -> Game {
-  claim result.phase == :lobby and result.adjustments_left == 3
+  claim result.phase == :lobby and result.adjustments_left == 3 and result.watchers() == 1
 
   Game { meeting, shape: meeting.opening() }
 }
@@ -95,6 +95,12 @@ pub fn Game.advance(edit self) {
   }
 
   claim if is_near_miss { @watchers() > old @watchers() } else { @watchers() == old @watchers() }
+  claim if old @phase == :running { @watchers() == old @watchers() + watchers_earned(moved) }
+  claim if old @phase == :running and gap_of(moved) is some(gap) {
+    @near_misses == old @near_misses + [NearMiss { step: @step, gap }]
+  } else {
+    @near_misses == old @near_misses
+  }
 
   // The edge only goes inward, only while it's held, and never touches the shape.
   claim if @shape.window_width() != width {
