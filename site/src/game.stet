@@ -1,5 +1,5 @@
 // One meeting, from the lobby to its end.
-import ./bounce { Axis, Bounce }
+import ./bounce { Axis, Bounce, shape_width }
 import ./meeting { Meeting, Stars }
 import ./near_miss { NearMiss, gap_of, watchers_earned }
 
@@ -13,6 +13,15 @@ pub type Phase = lobby | running | cornered | adjourned
 // spent, and `wait` counts down the steps to its next.
 pub type Edge = locked | pressed | sliding(wait: Int)
 
+pub spec fn Edge.steps_of_rest(self) -> Int {
+  if self is :sliding(wait) { wait } else { 0 }
+}
+
+// The edge could come in by one, and still not touch the shape.
+pub spec fn is_clear_of_edge(shape: Bounce) -> Bool {
+  shape.across.position + shape_width < shape.window_width() - 1
+}
+
 pub type Game {
   pub readonly meeting: Meeting,
   pub readonly shape: Bounce,
@@ -25,16 +34,21 @@ pub type Game {
   claim 0 <= @adjustments_left <= 3
   claim if @edge == :pressed { @adjustments_left > 0 }
   claim if @edge != :locked { @phase == :running }
+  claim if @edge is :sliding(wait) { 0 <= wait < @meeting.pace and @adjustments_left < 3 }
+  claim 36 <= @shape.window_width() <= @meeting.opening().window_width()
+  // Nobody narrows the window for free, or pays for a window that hasn't narrowed.
+  claim (@adjustments_left == 3) == (@shape.across.span == @meeting.across)
   claim 0 <= @step <= @meeting.length
   claim match @phase {
     :lobby => @step == 0 and @near_misses.is_empty()
-    :running => @step < @meeting.length
+    :running => @step < @meeting.length and (@step == 0 or not @shape.is_in_corner())
     :cornered => @step > 0 and @shape.is_in_corner()
     :adjourned => @step == @meeting.length and not @shape.is_in_corner()
   }
 
 pub fn Game.new(meeting: Meeting) -> Game {
   claim result.phase == :lobby and result.adjustments_left == 3 and result.watchers() == 1
+  claim result.meeting == meeting and result.shape == meeting.opening()
 
   Game { meeting, shape: meeting.opening() }
 }
@@ -66,6 +80,12 @@ pub fn Game.start(edit self) {
 }
 
 pub fn Game.can_press(self) -> Bool {
+  claim result
+    == (@phase == :running
+      and @edge == :locked
+      and @adjustments_left >= 1
+      and @shape.window_width() > 36)
+
   @phase == :running and not @is_held() and @adjustments_left > 0 and not @is_narrowest()
 }
 
@@ -89,7 +109,17 @@ pub fn Game.advance(edit self) {
   spec is_near_miss = old @phase == :running and gap_of(moved) is not none
 
   claim @meeting == old @meeting
-  claim if old @is_over() { identical(self, old self) } else { @shape.down == moved.down }
+  claim (@phase == :lobby) == (old @phase == :lobby)
+
+  // Whatever the edge does, the shape keeps its course until the round ends.
+  claim if old @phase is :cornered | :adjourned {
+    identical(self, old self)
+  } else {
+    @shape.down == moved.down
+      and @shape.across.position == moved.across.position
+      and @shape.across.heading == moved.across.heading
+  }
+
   claim if old @phase == :running {
     @step == old @step + 1 and (@phase == :cornered) == moved.is_in_corner()
   }
@@ -111,6 +141,24 @@ pub fn Game.advance(edit self) {
   }
 
   claim if not old @is_held() and not old @is_over() { @shape == moved and not @is_held() }
+
+  // A hold lasts as long as the round does. Its edge moves as soon as it's due and has room, and
+  // is due again after the meeting's pace.
+  claim @is_held() == (old @edge != :locked and @phase == :running)
+  claim (@shape.window_width() != width)
+    == (@is_held() and old @edge.steps_of_rest() == 0 and width > 36 and is_clear_of_edge(moved))
+  claim if @is_held() {
+    @edge.steps_of_rest()
+      == if @shape.window_width() != width {
+        @meeting.pace - 1
+      } else {
+        max(old @edge.steps_of_rest() - 1, 0)
+      }
+  }
+
+  // A hold is charged only once.
+  claim (@edge == :pressed)
+    == (old @edge == :pressed and @is_held() and @shape.window_width() == width)
 
   // It can't start sliding without spending an adjustment.
   claim if old @edge == :pressed and @shape.window_width() != width {
