@@ -69,6 +69,9 @@ pub fn Game.payoff(self) -> Int {
 }
 
 pub fn Game.stars(self) -> Stars {
+  claim (result == 0) == (@payoff() == 0)
+  claim if @phase == :cornered { result == @meeting.stars_for_corner(@step) }
+
   if @phase == :cornered { @meeting.stars_for_corner(@step) } else { 0 }
 }
 

@@ -27,6 +27,7 @@ test "a meeting that's left alone ends on time and pays nothing" (meeting: Meeti
   var game = started(meeting)
   for _ in 0..2000 { game.advance() }
   expect game.phase == :adjourned and game.step == meeting.length and game.payoff() == 0
+  expect game.stars() == 0
 }
 
 // Holds the button from now until the given step.
@@ -88,5 +89,24 @@ test "a corner on the last step is in time, and one step later isn't" {
     hold_until(edit game, 265)
     run_until(edit game, 800)
     expect (game.step, game.phase) == (720, ending)
+  }
+}
+
+test "each day has its own length and pace" {
+  (meeting, length, pace) = each(
+    (Meeting.monday, 720, 16),
+    (Meeting.tuesday, 960, 14),
+    (Meeting.wednesday, 1080, 12),
+    (Meeting.thursday, 1200, 10),
+    (Meeting.friday, 1440, 8),
+  )
+
+  var game = started(meeting)
+  full_width = game.shape.window_width()
+  expect game.steps_left() == length
+  game.press()
+  for (step, moves) in [(1, 1), (pace, 1), (pace + 1, 2)] {
+    run_until(edit game, step)
+    expect game.shape.window_width() == full_width - moves
   }
 }

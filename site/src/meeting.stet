@@ -12,7 +12,14 @@ pub table Meeting | day: Str | title: Str        | length: Int | pace: Int | acr
   friday          | "Fri"    | "All hands"       | 1440        | 8         | 76           | 36
 }
 
-pub fn Meeting.following(self) -> Meeting? { Meeting.all.get(Int(self) + 1) }
+pub fn Meeting.following(self) -> Meeting? {
+  claim (result is none) == (self == :friday)
+  claim if result is some(next) {
+    Int(next) == Int(self) + 1 and next.length > @length and next.pace < @pace
+  }
+
+  Meeting.all.get(Int(self) + 1)
+}
 
 // Where the shape is when the room opens. From here it can't reach a corner without help.
 pub fn Meeting.opening(self) -> Bounce {
@@ -34,6 +41,11 @@ pub fn Meeting.first_step_for(self, stars: Stars) -> Int {
 }
 
 pub fn Meeting.stars_for_corner(self, step: Int) -> Stars {
+  spec to_spare = @length - step
+  claim result >= 1
+  claim (result >= 2) == (4 * to_spare <= @length)
+  claim (result == 3) == (10 * to_spare <= @length)
+
   if step >= @first_step_for(3) { 3 } else if step >= @first_step_for(2) { 2 } else { 1 }
 }
 
