@@ -39,6 +39,7 @@ pub type Game {
   // Nobody narrows the window for free, or pays for a window that hasn't narrowed.
   claim (@adjustments_left == 3) == (@shape.across.span == @meeting.across)
   claim 0 <= @step <= @meeting.length
+  claim @near_misses.size <= @step
   claim match @phase {
     :lobby => @step == 0 and @near_misses.is_empty()
     :running => @step < @meeting.length and (@step == 0 or not @shape.is_in_corner())
@@ -170,6 +171,9 @@ pub fn Game.advance(edit self) {
     @adjustments_left == old @adjustments_left
       and (@edge is not :sliding(_) or old @edge is :sliding(_))
   }
+
+  claim terminates
+  claim never panics
 
   if @is_over() { return }
   @shape = @shape.next()

@@ -1,6 +1,6 @@
 // Near misses, and the watchers that they draw.
 import ./bounce { Axis, Bounce }
-import ./orbit { axis_after }
+import ./orbit { after, axis_after }
 
 pub const widest_gap = 4
 
@@ -48,4 +48,12 @@ pub spec fn watchers_earned(shape: Bounce) -> Int {
   if misses_by(shape, 2) { return 3 }
   if misses_by(shape, 3) { return 2 }
   if misses_by(shape, 4) { 1 } else { 0 }
+}
+
+pub spec fn watchers_along(shape: Bounce, steps: Int) -> Int {
+  if steps <= 0 {
+    0
+  } else {
+    watchers_along(shape, steps - 1) + watchers_earned(after(shape, steps))
+  }
 }

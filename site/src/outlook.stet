@@ -1,7 +1,9 @@
 // What lies ahead in a meeting. The forecast and the map both show what's worked out here.
 import ./forecast { no_corner_is_overlooked, steps_to_corner }
 import ./game { Game }
+import ./near_miss { watchers_along }
 import ./orbit { after }
+import ./promises { released, waited }
 
 // The numbers are steps from now.
 pub type Forecast = in_time(Int) | too_late(Int) | no_corner
@@ -28,10 +30,27 @@ pub fn left_alone(game: Game) -> Game {
     }
   }
 
+  // The watchers that are promised are those here now, and those that the path will earn.
+  claim result.watchers() == game.watchers() + watchers_along(game.shape, result.step - game.step)
+  claim result.meeting == game.meeting and result.step >= game.step and result.is_over()
+  claim if game.phase != :lobby {
+    identical(result, waited(released(game), result.step - game.step))
+  }
+
+  claim terminates
+  claim never panics
+
   var later = copy game
   later.start()
   later.release()
   while later.phase == :running {
+    decreases later.steps_left()
+    invariant later.watchers()
+      == game.watchers() + watchers_along(game.shape, later.step - game.step)
+    invariant if game.phase != :lobby {
+      identical(later, waited(released(game), later.step - game.step))
+    }
+
     invariant later.step >= game.step and later.shape == after(game.shape, later.step - game.step)
     invariant later.phase != :lobby
     invariant if not game.is_over() {
