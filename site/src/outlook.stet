@@ -3,7 +3,7 @@ import ./forecast { no_corner_is_overlooked, steps_to_corner }
 import ./game { Game }
 import ./near_miss { watchers_along }
 import ./orbit { after }
-import ./promises { released, waited }
+import ./promises { held_until_it_moves, pressed, released, waited }
 
 // The numbers are steps from now.
 pub type Forecast = in_time(Int) | too_late(Int) | no_corner
@@ -73,9 +73,23 @@ pub fn left_alone(game: Game) -> Game {
 // The step of the meeting on which the corner would come, if the edge made one more move as soon as
 // it could. It's none if the edge can't move, or if that corner wouldn't be in time.
 pub fn corner_after_next_notch(game: Game) -> Int? {
+  spec nudged = held_until_it_moves(pressed(game))
+  claim if nudged is some(narrower) and forecast_for(narrower) is :in_time(steps) {
+    result == narrower.step + steps
+  } else {
+    result is none
+  }
+
+  claim terminates
+  claim never panics
+
   var later = copy game
   later.press()
   while later.is_held() and not later.is_narrowest() {
+    decreases later.steps_left()
+    invariant later.shape.window_width() == game.shape.window_width()
+    invariant identical(held_until_it_moves(later), nudged)
+
     later.advance()
     if later.shape.window_width() < game.shape.window_width() {
       :in_time(steps) = forecast_for(later) else return none

@@ -1,4 +1,4 @@
-import ./game { hold_until, run_until, started }
+import ./game { Phase, hold_until, run_until, started }
 import ./meeting { Meeting }
 
 fn monday_held_until(step: Int) -> Game {
@@ -67,5 +67,28 @@ test "three stars can be had from every place where a meeting can start" {
 
     lobby.advance()
     if lobby.shape == meeting.opening() { break }
+  }
+}
+
+test "going on with a hold and pressing afresh each have their own ring" {
+  var game = started(:wednesday)
+  game.press()
+  run_until(edit game, 37)
+
+  // The hold's next move is on step 49, by when the shape has turned at the edge.
+  (is_afresh, notch, corner) = each((false, 49, 880), (true, 38, 814))
+  if is_afresh { game.release() }
+  expect corner_after_next_notch(game) == corner
+  hold_until(edit game, notch)
+  run_until(edit game, 1080)
+  expect (game.phase, game.step) == (Phase.cornered, corner)
+}
+
+test "however long the lobby lasts, the forecast is never and there's no ring" {
+  var lobby = Game(each(Meeting.all))
+  loop {
+    expect forecast_for(lobby) == :no_corner and corner_after_next_notch(lobby) is none
+    lobby.advance()
+    if lobby.shape == lobby.meeting.opening() { break }
   }
 }
