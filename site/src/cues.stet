@@ -1,12 +1,25 @@
 // Which sound goes with a step.
 import ./game { Game }
 import ./meeting { Stars }
-import ./outlook { forecast_for }
+import ./outlook { forecast_for, left_alone }
 
 // A notch's pitch tells how good the new width is, so the game can be played by ear.
 pub type Cue = bounce | notch(Stars) | gasp | fanfare | groan
 
 pub fn cue_for(before: Game, now: Game) -> Cue? {
+  spec was_running = before.phase == :running
+  spec goes_on = was_running and now.phase == :running
+  spec has_narrowed = now.shape.window_width() != before.shape.window_width()
+  claim if not was_running { result is none }
+  claim (result == :fanfare) == (was_running and now.payoff() > 0)
+  claim (result == :groan) == (was_running and now.phase == :adjourned)
+
+  // A notch sounds the stars that letting go there would earn.
+  claim if goes_on and has_narrowed { result == :notch(left_alone(now).stars()) }
+  claim if goes_on and not has_narrowed {
+    result is not some(:notch(_)) and (result == :gasp) == (now.watchers() > before.watchers())
+  }
+
   if before.phase != :running { return none }
   if now.phase == :cornered { return :fanfare }
   if now.phase == :adjourned { return :groan }

@@ -12,3 +12,15 @@ test "a meeting sounds its notch, each near miss, and then its corner just once"
 
   expect heard == [:notch(1), :gasp, :gasp, :gasp, :gasp, :fanfare]
 }
+
+test "each wall sounds a bounce, unless it's a near miss" {
+  var game = started(:monday), heard = List<(Int, Cue)>()
+  for step in 1..=100 {
+    before = copy game
+    game.advance()
+    if cue_for(before, game) is some(cue) { heard.push((step, cue)) }
+  }
+
+  expect heard
+    == [(15, :bounce), (36, :bounce), (41, :bounce), (67, :bounce), (90, :gasp), (93, :bounce)]
+}
