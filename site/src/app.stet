@@ -6,6 +6,8 @@ import ./pictures { CloseUp, Room, UnfoldedMap }
 import ./sound
 import ./week { Week }
 
+with sound.Speaker = sound.WebAudio {}
+
 view Page() {
   <main
     class="game dark"

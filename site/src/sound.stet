@@ -12,7 +12,7 @@ pub live is_on = @setting.value
 pub fn toggle() { @setting.set(not @is_on) }
 
 // `pitch` and `bend` are in semitones, the first from middle C. The times are in seconds.
-data Note { pitch: F64, bend: F64 = 0.0, delay: F64 = 0.0, length: F64, volume: F64 = 0.12 }
+pub data Note { pitch: F64, bend: F64 = 0.0, delay: F64 = 0.0, length: F64, volume: F64 = 0.12 }
 
 fn notes_for(cue: Cue) -> List<Note> {
   match cue {
@@ -36,13 +36,24 @@ pub fn prepare() {
 
 pub fn make(cue: Cue) {
   if not @is_on { return }
-  context = @audio else return
-  for note in notes_for(cue) { strike(context, note) }
+  for note in notes_for(cue) { Speaker.play(note) }
+}
+
+// This is a port so that a test can listen in.
+pub port Speaker {
+  play(note: Note)
+}
+
+pub data WebAudio {}
+
+pub WebAudio is Speaker {
+  fn play(self, note: Note) { strike(note) }
 }
 
 fn hertz(pitch: F64) -> F64 { 261.63 * F64(2).pow(pitch / 12.0) }
 
-fn strike(context: AudioContext, note: Note) {
+fn strike(note: Note) {
+  context = @audio else return
   start = context.current_time + note.delay
   end = start + note.length
   tone = OscillatorNode(context, type: :triangle)
