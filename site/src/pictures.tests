@@ -1,19 +1,9 @@
 // These read pixels back from the canvases, at places that are worked out by hand.
-import test_tabs { BrowserTab, TestColor, css, wait }
+import test_tabs { BrowserTab, css, wait }
+import ./pixels { gold, in_room, on_map, pink, teal, time_gone, time_left }
 import ./player { figure, hold_until_left, start_monday, wait_until_left }
 
 with test_tabs
-
-const gold = TestColor { r: 255, g: 209, b: 102, a: 255 }
-const pink = TestColor { r: 255, g: 125, b: 156, a: 255 }
-const teal = TestColor { r: 94, g: 234, b: 212, a: 255 }
-
-// The color at one of Monday's steps, some pixels above the map's line.
-fn on_map(tab: BrowserTab, step: Int, above: F64 = 0.0) -> TestColor {
-  box = tab.bounding_box(css("#map"))
-  x = 20.0 + (box.width * 0.93 - 20.0) * F64(step) / 720.0
-  tab.color_at(css("#map"), x, (box.height - 24.0) / 2.0 - above)
-}
 
 test "the map marks the near misses ahead, and no corner while there's none" {
   set_time_limit(120s)
@@ -46,12 +36,6 @@ test "the close-up's line goes straight on through the wall, where the real path
   expect tab.color_at(css("#close-up"), x, box.height / 2.0 + (36.0 - 13.0) * unit) == teal
   expect tab.color_at(css("#close-up"), x, box.height / 2.0 + (16.0 - 13.0) * unit).r > 60
   expect tab.color_at(css("#close-up"), x, box.height / 2.0 + (22.0 - 13.0) * unit).r < 20
-}
-
-// The color at a point of the room, which is 960 wide.
-fn in_room(tab: BrowserTab, x: F64, y: F64) -> TestColor {
-  scale = tab.bounding_box(css("#room")).width / 960.0
-  tab.color_at(css("#room"), x * scale, y * scale)
 }
 
 // A watcher's shirt is lit, and a dozer's is in shadow.
@@ -97,6 +81,6 @@ test "as time passes, the map's corners stay where they are and the clock emptie
   }
 
   // It's ten past, so five past has gone and five to hasn't.
-  expect in_room(tab, 113, 45) == TestColor { r: 223, g: 228, b: 245, a: 255 }
-  expect in_room(tab, 87, 45) == TestColor { r: 159, g: 176, b: 227, a: 255 }
+  expect in_room(tab, 113, 45) == time_gone
+  expect in_room(tab, 87, 45) == time_left
 }

@@ -18,6 +18,13 @@ pub fn start_monday() -> BrowserTab {
   tab
 }
 
+pub fn start_on(day: Str) -> BrowserTab {
+  tab = open_game()
+  tab.click(css("#{day}"))
+  tab.click("Start the meeting")
+  tab
+}
+
 pub fn figure(tab: BrowserTab, id: Str) -> Int {
   tab.texts(css("#{id}"))[0].replace(",", "").to_int() else panic("{id} isn't a number")
 }
