@@ -39,7 +39,7 @@ pub type Game {
   // Nobody narrows the window for free, or pays for a window that hasn't narrowed.
   claim (@adjustments_left == 3) == (@shape.across.span == @meeting.across)
   claim 0 <= @step <= @meeting.length
-  claim @near_misses.size <= @step
+  claim @near_misses.size <= @step and every miss in @near_misses { 1 <= miss.step <= @step }
   claim match @phase {
     :lobby => @step == 0 and @near_misses.is_empty()
     :running => @step < @meeting.length and (@step == 0 or not @shape.is_in_corner())

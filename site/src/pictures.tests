@@ -1,7 +1,7 @@
 // These read pixels back from the canvases, at places that are worked out by hand.
 import test_tabs { BrowserTab, css, wait }
 import ./pixels { gold, in_room, on_map, pink, teal, time_gone, time_left }
-import ./player { figure, hold_until_left, start_monday, wait_until_left }
+import ./player { figure, hold_until_left, start_monday, start_on, wait_until_left }
 
 with test_tabs
 
@@ -50,6 +50,32 @@ test "each near miss wakes as many people as the count says" {
   for (steps_left, watching) in [(631, 1), (630, 3), (576, 7)] {
     wait_until_left(tab, steps_left)
     expect figure(tab, "watching") == watching and awake_at_table(tab) == watching
+  }
+}
+
+// The corridor has six rows of four, and is blue wherever there's no face.
+fn faces_in_corridor(tab: BrowserTab) -> Int {
+  places = List.filled_by(24, place => {
+    (row, column) = (place / 4, place % 4)
+    in_room(tab, F64(802 + 37 * column + 10 * (row % 2)), F64(291 - 43 * row))
+  })
+
+  places.count(color => color.b - color.r < 25)
+}
+
+test "those who don't fit at the table stand in the corridor, until that's full" {
+  set_time_limit(240s)
+  tab = start_on("thursday")
+  wait_until_left(tab, 1150)
+  hold_until_left(tab, 1106)
+
+  // This width misses by one, every 70 steps.
+  for (step, watching, standing) in [
+    (198, 7, 0), (199, 11, 1), (380, 19, 9), (618, 31, 21), (619, 35, 24),
+  ] {
+    wait_until_left(tab, 1200 - step)
+    expect figure(tab, "watching") == watching
+    expect (awake_at_table(tab), faces_in_corridor(tab)) == (min(watching, 10), standing)
   }
 }
 

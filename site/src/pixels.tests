@@ -18,5 +18,9 @@ pub fn on_map(tab: BrowserTab, step: Int, length: Int = 720, above: F64 = 0.0) -
 pub fn in_room(tab: BrowserTab, x: F64, y: F64) -> TestColor {
   box = tab.bounding_box(css("#room"))
   scale = min(box.width / 960.0, box.height / 500.0)
-  tab.color_at(css("#room"), box.width / 2.0 + (x - 480.0) * scale, box.height / 2.0 + (y - 250.0) * scale)
+  tab.color_at(
+    css("#room"),
+    box.width / 2.0 + (x - 480.0) * scale,
+    box.height / 2.0 + (y - 250.0) * scale,
+  )
 }

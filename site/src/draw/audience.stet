@@ -62,6 +62,10 @@ fn draw_belongings(pen: Pen, who: Int, at: Point) {
 }
 
 pub fn draw_corridor(pen: Pen, frame: Frame) {
+  // Ten fit at the table and 24 at the glass. The sign counts all the rest.
+  spec unseen = frame.game.watchers() - 34
+  claim Pen.label(text: if unseen > 0 { "AND {unseen} MORE" } else { "CORRIDOR" }) called
+
   crowd = max(frame.game.watchers() - seats.size, 0)
   pen.box(glass_corner - 5.0, glass_size + 10.0, "#0e1324", radius: 4.0)
   pen.box(glass_corner, glass_size, "#46567d")

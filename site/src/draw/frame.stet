@@ -35,6 +35,11 @@ pub fn Frame.position(self) -> Point {
 }
 
 pub fn Frame.recent_miss(self) -> NearMiss? {
+  claim result is none or result == @game.near_misses.last()
+  claim if @game.near_misses.last()?.step == @game.step and @game.phase == :running {
+    result is not none
+  }
+
   miss = try @game.near_misses.last()
   if @game.step - miss.step < gasp_steps and not @game.is_over() { miss } else { none }
 }

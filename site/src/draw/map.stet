@@ -109,6 +109,8 @@ fn draw_ruler(pen: Pen, layout: Layout, meeting: Meeting) {
 }
 
 fn draw_near_miss(pen: Pen, layout: Layout, miss: NearMiss, is_past: Bool) {
+  claim before Pen.label(_, text) { text == "+{5 - miss.gap}" }
+
   at = layout.on_line(F64(miss.step))
   pen.faded(if is_past { 0.5 } else { 1.0 }, () => {
     pen.disc(at, (3.0 + F64(miss.watchers_drawn())) * layout.mark_scale(), colors.near_miss)

@@ -48,6 +48,9 @@ fn draw_files(pen: Pen) {
 }
 
 fn draw_window(pen: Pen, frame: Frame) {
+  spec shape = frame.game.shape
+  claim Pen.label(text: "{shape.across.span + 12} × {shape.down.span + 8}") called
+
   game = frame.game
   size = window_size(game)
   bar = window_corner - Point(0, title_height)
@@ -69,6 +72,11 @@ fn draw_window(pen: Pen, frame: Frame) {
 }
 
 fn draw_callout(pen: Pen, frame: Frame, at: Point) {
+  claim if frame.recent_miss() is some(miss) {
+    Pen.label(text: "Missed by {miss.gap}!") called
+      and Pen.label(text: "+{5 - miss.gap} watching") called
+  }
+
   if frame.game.phase == :cornered { pen.label("CORNER!", at, 40, colors.corner) }
   miss = frame.recent_miss() else return
   age = (frame.step() - F64(miss.step)) / F64(gasp_steps)
