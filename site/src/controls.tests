@@ -1,5 +1,5 @@
 import test_tabs { css, wait }
-import ./player { figure, hold_until_left, report, start_monday, wait_until_left }
+import ./player { figure, hold_until_left, open_game, report, start_monday, wait_until_left }
 
 with test_tabs
 
@@ -109,4 +109,62 @@ test "fast-forward doesn't skip the corner" {
   tab.press("f")
   wait(6s)
   expect report(tab)[0] == "3,883 points" and figure(tab, "steps-left") == 367
+}
+
+test "opening the rules in the middle of a hold locks the width" {
+  set_time_limit(120s)
+  tab = start_monday()
+  tab.key_down("space")
+  wait_until_left(tab, 712)
+  tab.click("How to play")
+  tab.click("Got it")
+  tab.click("Resume")
+  wait_until_left(tab, 700)
+  expect report(tab)[0] == "Corner in 333 steps"
+}
+
+test "a hold can't be fast-forwarded, and a stall doesn't make it leap past a width" {
+  set_time_limit(120s)
+  tab = start_monday()
+  tab.key_down("space")
+  tab.press("f")
+  tab.set_frame_rate(1)
+  wait(4s)
+  expect report(tab)[0] == "Width 65"
+}
+
+test "fast-forward lets up before a corner, and the last steps are in slow motion" {
+  set_time_limit(120s)
+  tab = start_monday()
+  hold_until_left(tab, 712)
+
+  // The corner comes with 367 steps left.
+  wait_until_left(tab, 367 + 48)
+  tab.press("f")
+  wait(1s)
+  expect 23 <= figure(tab, "steps-left") - 367 <= 25
+  wait_until_left(tab, 367 + 8)
+  wait(500ms)
+  expect 3 <= figure(tab, "steps-left") - 367 <= 4
+}
+
+test "another day doesn't inherit a pause or a fast-forward" {
+  set_time_limit(120s)
+  tab = start_monday()
+  tab.press("f")
+  tab.press("p")
+  tab.click(css("#tuesday"))
+  expect tab.texts(css(".report h2")) == ["Budget review · 40 seconds"]
+  tab.click("Start the meeting")
+  wait(1s)
+  expect 935 <= figure(tab, "steps-left") <= 937
+}
+
+test "reading the rules before the meeting doesn't start it paused" {
+  set_time_limit(120s)
+  tab = open_game()
+  tab.click("How to play")
+  tab.click("Got it")
+  tab.click("Start the meeting")
+  wait_until_left(tab, 715)
 }

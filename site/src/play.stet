@@ -30,6 +30,10 @@ var fraction = 0.0
 var seconds_since_end = 0.0
 var seconds_open = 0.0
 
+// Nothing that happens on the page may leave a hold running through a pause, or at speed.
+tested claim if @is_paused { @current.phase == :running and not @current.is_held() }
+tested claim if @current.is_held() { @holder is not none and not @is_hurrying }
+
 live saved = storage.slot("records", Records {})
 
 pub live bests = @saved.value

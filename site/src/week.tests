@@ -1,5 +1,5 @@
 import test_tabs { BrowserTab, css, wait }
-import ./player { figure, hold_until_left, open_game, report, start_monday }
+import ./player { figure, hold_until_left, open_game, report, start_monday, start_on }
 
 with test_tabs
 
@@ -42,4 +42,39 @@ test "choosing another day in the middle of a hold starts it afresh" {
   expect tab.texts(css(".figures dd")) == ["1,440", "1", "3"]
   expect tab.is_focused("Start the meeting")
   expect tab.name_of(css("#room")) == "A shape bounces in a window that's 88 by 44."
+}
+
+test "two tabs that play at once keep each other's results" {
+  set_time_limit(120s)
+  monday = start_monday()
+  hold_until_left(monday, 712)
+  thursday = start_on("thursday")
+  hold_until_left(thursday, 1186)
+  for tab in [monday, thursday] {
+    tab.set_frame_rate(10)
+    tab.press("f")
+  }
+
+  wait(12s)
+  for tab in [monday, thursday] {
+    expect tab.name_of(css("#monday .stars")) == "1 of 3 stars"
+    expect tab.name_of(css("#thursday .stars")) == "2 of 3 stars"
+  }
+}
+
+test "records that can't be read don't stop a win from being saved" {
+  set_time_limit(120s)
+  tab = start_monday()
+  tab.store(:local, "records", `{"by_meeting":{"monday":{"points":9000,"stars":7}}}`)
+  win_one_star(tab)
+  tab.reload()
+  expect tab.texts(css(".best")) == ["Your best here: 3,883 points"]
+}
+
+test "a corner still pays when the browser has no room to save it" {
+  set_time_limit(120s)
+  tab = start_monday()
+  tab.set_storage_full(true)
+  win_one_star(tab)
+  expect report(tab)[0] == "3,883 points"
 }
