@@ -34,6 +34,15 @@ table resting_place(round: Round) -> (F64, F64, F64) {
   :friday    => (88, 65, 0)
 }
 
+// How far the shape can travel across and down, once the width is locked.
+table travel(round: Round) -> (Int, Int) {
+  :monday    => (45, 26)
+  :tuesday   => (51, 28)
+  :wednesday => (64, 33)
+  :thursday  => (73, 35)
+  :friday    => (65, 36)
+}
+
 fn sit_out(tab: BrowserTab) {
   tab.set_frame_rate(10)
   tab.press("f")
@@ -76,6 +85,12 @@ fn check_map(tab: BrowserTab, round: Round) {
     [1, 74, 76, 89, 91, 99, 101].map(percent => stars_under(tab, length * percent / 100, length))
   expect bands == [1, 1, 2, 2, 3, 3, 0]
 
+  // The grid reaches this far. This dot is on the corner's side wall, two heights earlier.
+  down = travel(round).1
+  above = F64(2 * down) * (tab.bounding_box(css("#map")).height - 24.0) / 200.0
+  expect on_map(tab, round.corner - down, length, above: above).b > 130
+  expect on_map(tab, round.corner - down - 10, length, above: above).b < 130
+
   // A white line marks the end of the meeting.
   expect on_map(tab, length, length, above: 40.0).g > 230
 }
@@ -89,6 +104,19 @@ fn check_room(tab: BrowserTab, round: Round) {
 
   turn = F64(round.corner) / F64(round.length)
   expect on_clock(tab, turn - 0.03) == time_gone and on_clock(tab, turn + 0.03) == time_left
+}
+
+// The narrowed window is centered, and the shape on its corner is 24 by 16 pixels.
+fn check_close_up(tab: BrowserTab, round: Round) {
+  (first_width, left, top) = resting_place(round)
+  (across, down) = travel(round)
+  box = tab.bounding_box(css("#close-up"))
+  unit = min(box.width / (first_width - 12.0), box.height / F64(down)) / 2.6
+  x = box.width / 2.0 + (left - F64(across) / 2.0) * unit
+  y = box.height / 2.0 + (top - F64(down) / 2.0) * unit
+  for side in [-10.8, 10.8] {
+    expect tab.color_at(css("#close-up"), x + side, y + 2.0) == gold
+  }
 }
 
 fn on_clock(tab: BrowserTab, turn: F64) -> TestColor {
@@ -121,7 +149,12 @@ test "on each day, the corner comes where the ring was, and pays what was promis
   expect report(tab)[0] == "{round.points} points"
   expect tab.texts(css(".figures dd")) == ["{length - round.corner}", "{round.watching}", "2"]
   expect tab.count(css(".report .earned")) == round.stars
-  look_closely(tab, () => check_room(tab, round))
+  expect tab.texts(css(".report h2"))
+    == [if round.stars == 3 { "At the buzzer!" } else { "Worth the wait!" }]
+  look_closely(tab, () => {
+    check_room(tab, round)
+    check_close_up(tab, round)
+  })
 
   // The result is saved for this day, and no other.
   expect tab.texts(css(".best")) == ["Your best here: {round.points} points"]

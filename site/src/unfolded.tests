@@ -18,3 +18,19 @@ test "the tiles stay put, and keep their shades, as the shape moves" (shape: Bou
     expect before.has(Tile { ..tile, corners })
   }
 }
+
+test "the map has a dot for every two walls that are hit within its reach" (start: Bounce) {
+  var shape = start, sides = List<Int>(), ends = List<Int>()
+  for step in 1..=120 {
+    shape = shape.next()
+    if shape.across.is_at_wall() { sides.push(step) }
+    if shape.down.is_at_wall() { ends.push(step) }
+  }
+
+  dots = Set.of(tiles_along(start, 120, 20).map(tile => tile.corners[0]))
+  for across in sides {
+    for down in ends {
+      if (across - down).abs() <= 20 { expect dots.has(Corner { across, down }) }
+    }
+  }
+}
