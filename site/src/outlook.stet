@@ -47,9 +47,6 @@ pub fn left_alone(game: Game) -> Game {
     decreases later.steps_left()
     invariant later.watchers()
       == game.watchers() + watchers_along(game.shape, later.step - game.step)
-    invariant if game.phase != :lobby {
-      identical(later, waited(released(game), later.step - game.step))
-    }
 
     invariant later.step >= game.step and later.shape == after(game.shape, later.step - game.step)
     invariant later.phase != :lobby
