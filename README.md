@@ -30,28 +30,56 @@ Decided here, where the brief is silent:
 - A near miss is hitting one wall with the other 1 to 4 steps ahead. It draws 4, 3, 2 or 1 watchers.
 - The edge waits while the shape is in its way, so a wall can't be brought to the shape. It stops at a width of 36.
 - An adjustment is spent when the edge first moves, so a hold that moves nothing is free.
+- The white ring is for the edge's very next move, by a press now or by the hold that's under way. A later press may have a different corner, and the ring moves to show it.
 - The shape bounces before the meeting starts, so each try begins somewhere else.
 - Pausing, opening the rules or leaving the tab locks the width and stops the clock.
 
 ## What's proved
 
-- The shape moves one unit on each axis at each step, and turns just when it reaches a wall. It's in a corner just when it touches two walls (bounce.stet).
+The shape and its forecast:
+
+- The shape moves one unit on each axis at each step, and turns just when it reaches a wall. It's in a corner just when it touches two walls (bounce.stet). It moves like that until the round ends, whether the edge is locked, waiting or moving (game.stet).
 - The forecast names the first step on which the shape will be in a corner, and says never only if there's no such step, however far off. That holds for every position and heading, in any window with 2 to 100 units of travel each way (forecast.stet, against the step-by-step account in orbit.stet).
 - If the width is left alone, the meeting ends in a corner on the very step that was forecast. If the forecast was too late or never, it ends with no corner (outlook.stet).
-- There are points just when the round ended in a corner, which can't be after the meeting's last step. They're the watchers times the step (game.stet).
-- The width changes only during a hold, only inward and by one at a time, and the edge never moves onto the shape. A hold that moves it spends one of three adjustments.
-- The watchers grow on each step that's judged a near miss, and change on no other. The judging is only tested.
-- A corner that the map's geometry puts on the line ahead is one that the shape strikes (unfolded.stet). That the map leaves none out is only tested.
+
+What the player is promised, at any moment of any round (promises.stet):
+
+- Lock the width and wait, and you get just the points, watchers, corner and near misses that were promised.
+- Press now, or go on holding, and let go after the edge's next move, and the corner comes on the white ring's step. With no ring, either the edge can't move or that move brings no corner in time. It makes no difference when you let go, until the edge moves again.
+
+The round (game.stet, near_miss.stet and meeting.stet):
+
+- The first corner ends it. There are points just when it ended in a corner, which can't be after the meeting's last step. They're the watchers times the step.
+- It has no stars without a corner. A corner earns one, two with at most a quarter of the meeting to spare, or three with at most a tenth.
+- It starts with one watcher. Hitting a wall with the other 1, 2, 3 or 4 steps ahead adds 4, 3, 2 or 1, and nothing else changes the count.
+- The width changes only during a hold, only inward and by one at a time, and the edge never moves onto the shape. A hold that moves it spends just one of three adjustments, and any other hold is free.
+- A press is accepted whenever the meeting is running, an adjustment is left and the width is over 36. The edge then moves on the next step and at the meeting's pace, waits only for the shape, and stops at 36.
+- Each meeting is longer than the one before, and has a quicker edge.
+- Taking a step, and working out the steps to the corner, the ending and the ring, always finish and never panic.
+
+The rest:
+
+- A corner that the map's geometry puts on the line ahead is one that the shape strikes (unfolded.stet).
 - Recording a result keeps the higher points and the higher stars, and leaves the other meetings' records alone (records.stet).
+- The fanfare is chosen just for a corner, and the groan just for an ending without one. A notch's sound is chosen by the stars that its width would earn. A near miss on any other step gets the gasp (cues.stet).
+- The right figures go into the window's title, the near miss's callout, the labels of the map's dots and the corridor's "AND N MORE" (draw/). These four claims rest on Stet's experimental model of a page, and don't say that the words can be seen.
 
 ## What's only tested
 
-- That the edge does move when held, at its pace, and stops at the narrowest width.
-- The stars' thresholds, the white ring's prediction, and which sound goes with a notch, a near miss and a corner.
-- That every meeting opens on "never", and that three stars can be had from every place where it can start.
-- The page: its figures and words, the keys, mouse and touch, interrupted holds, pausing, saving, and fitting a phone. Tests read back pixels for the map's marks and corners, the close-up's paths, the shape in its corner, the clock and the watchers at the table.
+The proofs stop at the page. They don't say that a key reaches the game, that a view shows the value that was worked out, or that a mark is drawn in the right place.
 
-The rest of the artwork, including the crowd in the corridor, was only looked at. Nobody has listened to the sounds.
+- A whole round on each of the five days, and one with a second adjustment, against figures from a separate model: the ring, the promised points, the result and the saved best.
+- The page's other figures and words, the keys, mouse and touch, interrupted holds, pausing, fast-forward, slow motion, stalls and fitting a phone. After every event in these tests, two `tested claim`s in play.stet check that no hold goes on during a pause or a fast-forward.
+- Saving, including from two tabs at once, over unreadable records, and with the storage full. The browser has no lock on it, so of two saves within a few milliseconds, one may be lost.
+- The pictures, by reading back pixels: the map's marks, grid, star bands and deadline, the close-up's paths, the shape in its corner, the clock, and the watchers at the table and in the corridor.
+- That the map's geometry leaves out no corner, on its line or beside it.
+- That every meeting says "never" until it's adjusted, and that three stars can be had in it. Both are tried from every place where it can start.
+- Each day's length and pace.
+- That a bounce makes a sound, that a better width has a higher notch, and that muting stops the notes.
+
+The rest of the artwork, and where the canvases' words land, was only looked at. No test takes the focus from the window without hiding the tab. Nobody has listened to the sounds.
+
+No rule of the game rests on a check at run time. Outside the functions that are proved never to panic, Stet's usual guards on indexes and overflow remain.
 
 ## The code
 
@@ -59,7 +87,7 @@ It's all in site/src.
 
 | | |
 |-|-|
-| The rules, with no vars or views | bounce, forecast, orbit, meeting, near_miss, game, outlook, unfolded, records, cues |
+| The rules, with no vars or views | bounce, forecast, orbit, meeting, near_miss, game, outlook, promises, unfolded, records, cues |
 | The state | play, sound |
 | The views | app, panel, controls, pictures, week, stars, help |
 | The painting of the three canvases | draw/ |
