@@ -16,3 +16,38 @@ test "a click that comes just too late for the big button doesn't dismiss the re
   tab.pointer_up()
   expect report(tab)[0] == "3,883 points"
 }
+
+test "nothing that was meant for the game changes the page in the result's first second" {
+  set_time_limit(10m)
+  (is_won, width) = each((true, 1280), (true, 390), (false, 390))
+  tab = start_monday()
+  last = if is_won { 367 } else { 0 }
+  if is_won { hold_until_left(tab, 712) }
+  wait_until_left(tab, last + 1)
+  tab.resize(width, 800)
+  places = tab.bounding_boxes(css(".controls button"))
+  wait_until_left(tab, last)
+  shown = tab.screen()
+  wait(700ms)
+
+  // Space is the big button wherever the focus was left.
+  for focused in [css("#monday"), css("#friday"), "Mute", "How to play"] {
+    tab.press_in(focused, "space")
+    expect tab.screen() == shown
+  }
+
+  for place in places {
+    (x, y) = (place.x + place.width / 2.0, place.y + place.height / 2.0)
+    tab.point_at(css("main"), x, y)
+    tab.pointer_down()
+    tab.pointer_up()
+    tab.finger_down(css("main"), x, y)
+    tab.finger_up()
+    for key in ["space", "enter", "f", "p"] { tab.press(key) }
+    expect tab.screen() == shown
+  }
+
+  wait(400ms)
+  tab.click("Try again")
+  expect tab.is_visible("Start the meeting")
+}
