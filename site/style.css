@@ -147,7 +147,7 @@ h2 { color: var(--quiet); font-size: 0.78rem; letter-spacing: 0.1em; text-transf
   -webkit-user-select: none;
 }
 .big.held { translate: 0 4px; box-shadow: 0 0 1.5rem #5eead466 }
-.big[aria-disabled="true"] { background: var(--line); color: #c3cbe4; box-shadow: none; opacity: 1 }
+.big:is(:disabled, [aria-disabled="true"]) { background: var(--line); color: #c3cbe4; box-shadow: none; opacity: 1 }
 
 .help { width: min(38rem, 94vw); max-width: none; background: var(--surface); font-size: 0.95rem }
 .help h2 { outline: none }

@@ -42,6 +42,7 @@ test "a corner after the meeting pays nothing, however many are watching" {
   wait_until_left(tab, 0)
   expect report(tab) == ["No corner, no points", "It hit 101 steps later, in an empty room."]
   expect figure(tab, "watching") == 9
+  wait(1100ms)
   tab.click("Try again")
   expect tab.texts(css(".figures dd")) == ["720", "1", "3"]
 }

@@ -14,7 +14,8 @@ pub const commands: List<Command<Shortcut>> = [
 
 var listener = Listener()
 
-live is_playing = play.current.phase == :running and not play.is_paused
+// During play and just after it, Space belongs to the game wherever the focus is.
+live takes_space = (play.current.phase == :running and not play.is_paused) or play.is_result_fresh
 
 fn run(shortcut: Shortcut) {
   match shortcut {
@@ -24,9 +25,8 @@ fn run(shortcut: Shortcut) {
   }
 }
 
-// During play, Space is the big button wherever the focus is.
 pub fn hear_key_down(event: KeyEvent) {
-  if event.key == " " and @is_playing {
+  if event.key == " " and @takes_space {
     hold_with(event)
   } else if event.repeat and event.key is " " | "Enter" {
     // A key that's still down when the meeting ends mustn't press the button that comes next.
@@ -37,7 +37,7 @@ pub fn hear_key_down(event: KeyEvent) {
 }
 
 pub fn hear_key_up(event: KeyEvent) {
-  if event.key == " " and @is_playing { event.prevent_default() }
+  if event.key == " " and @takes_space { event.prevent_default() }
   play.release(:keyboard(event.key))
 }
 
@@ -95,14 +95,27 @@ view HoldButton() {
 
 view Afterward() {
   live today = play.current.meeting
+  live is_ready = not play.is_result_fresh
 
   if play.current.phase == :cornered and @today.following() is some(tomorrow) {
-    <button class="primary big" autofocus={play.has_result_sunk_in} on.click={play.enter(tomorrow)}>
+    <button
+      class="primary big"
+      disabled={not @is_ready}
+      autofocus={@is_ready}
+      on.click={play.enter(tomorrow)}
+    >
       "Next meeting"
     </button>
-    <button class="across" on.click={play.enter(@today)}>"Try again"</button>
+    <button class="across" disabled={not @is_ready} on.click={play.enter(@today)}>
+      "Try again"
+    </button>
   } else {
-    <button class="primary big" autofocus={play.has_result_sunk_in} on.click={play.enter(@today)}>
+    <button
+      class="primary big"
+      disabled={not @is_ready}
+      autofocus={@is_ready}
+      on.click={play.enter(@today)}
+    >
       "Try again"
     </button>
   }

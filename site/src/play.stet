@@ -40,8 +40,8 @@ pub live bests = @saved.value
 pub live forecast = forecast_for(@current)
 pub live ahead = Outlook(@current)
 
-// A key that was meant for the game's last moment mustn't dismiss the result.
-pub live has_result_sunk_in = @seconds_since_end > 1.0
+// A press that was meant for the game's last moment mustn't dismiss the result.
+pub live is_result_fresh = @current.is_over() and @seconds_since_end <= 1.0
 
 pub fn this_frame() -> Frame {
   calm = Frame { game: @current, fraction: @fraction }

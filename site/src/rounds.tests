@@ -47,7 +47,7 @@ fn sit_out(tab: BrowserTab) {
   tab.set_frame_rate(10)
   tab.press("f")
   for _ in 0..20 {
-    if not tab.is_visible("Try again") { wait(1s) }
+    if not tab.is_visible("Try again") or tab.is_disabled("Try again") { wait(1s) }
   }
 }
 
