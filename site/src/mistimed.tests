@@ -1,7 +1,7 @@
 // The buttons change places as a round goes on, so a press can land on one that it wasn't meant
 // for.
 import test_tabs { css, wait }
-import ./player { hold_until_left, report, start_monday, wait_until_left }
+import ./player { figure, hold_until_left, report, start_monday, wait_until_left }
 
 with test_tabs
 
@@ -50,4 +50,21 @@ test "nothing that was meant for the game changes the page in the result's first
   wait(400ms)
   tab.click("Try again")
   expect tab.is_visible("Start the meeting")
+}
+
+test "a double click on Resume leaves the promised corner alone" {
+  set_time_limit(120s)
+  tab = start_monday()
+  hold_until_left(tab, 712)
+  tab.click("Pause")
+  tab.hover("Resume")
+  for _ in 0..2 {
+    tab.pointer_down()
+    wait(80ms)
+    tab.pointer_up()
+    wait(80ms)
+  }
+
+  wait_until_left(tab, 690)
+  expect report(tab)[0] == "Corner in 323 steps" and figure(tab, "adjustments") == 2
 }
