@@ -1,7 +1,7 @@
 // The buttons change places as a round goes on, so a press can land on one that it wasn't meant
 // for.
-import test_tabs { css, wait }
-import ./player { figure, hold_until_left, report, start_monday, wait_until_left }
+import test_tabs { BrowserTab, css, wait }
+import ./player { figure, hold_until_left, open_game, report, start_monday, wait_until_left }
 
 with test_tabs
 
@@ -67,4 +67,43 @@ test "a double click on Resume leaves the promised corner alone" {
 
   wait_until_left(tab, 690)
   expect report(tab)[0] == "Corner in 323 steps" and figure(tab, "adjustments") == 2
+}
+
+type Hand = mouse | finger
+
+fn push_big_button(tab: BrowserTab, hand: Hand, time: Duration) {
+  if hand == :mouse {
+    tab.hover(css(".big"))
+    tab.pointer_down()
+  } else {
+    tab.finger_down(css(".big"), 20, 20)
+  }
+
+  wait(time)
+  if hand == :mouse { tab.pointer_up() } else { tab.finger_up() }
+}
+
+test "whatever sets the clock going, a second click is free and a hold still narrows" {
+  set_time_limit(10m)
+  (hand, is_resuming) = (each(Hand.all), each(false, true))
+  tab = open_game()
+  for (gap, time_down, spent) in [
+    (40ms, 60ms, 0),
+    (280ms, 160ms, 0),
+    (40ms, 600ms, 1),
+    (560ms, 60ms, 1),
+  ] {
+    tab.click(css("#monday"))
+    if is_resuming {
+      tab.click("Start the meeting")
+      wait(2s)
+      tab.click("Pause")
+    }
+
+    push_big_button(tab, hand, 60ms)
+    wait(gap)
+    push_big_button(tab, hand, time_down)
+    wait(1s)
+    expect tab.is_visible("Hold to narrow") and figure(tab, "adjustments") == 3 - spent
+  }
 }
