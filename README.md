@@ -32,6 +32,7 @@ Decided here, where the brief is silent:
 - An adjustment is spent when the edge first moves, so a hold that moves nothing is free.
 - The white ring is for the edge's very next move, by a press now or by the hold that's under way. A later press may have a different corner, and the ring moves to show it.
 - The shape bounces before the meeting starts, so each try begins somewhere else.
+- In the half second after Start or Resume, a click or a touch on the big button counts only if it outlasts that time, so a double click is free. Keys work at once.
 - For a second after a round ends, Space and the result's buttons do nothing, so that a late press can't dismiss it.
 - Pausing, opening the rules or leaving the tab locks the width and stops the clock.
 

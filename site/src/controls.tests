@@ -14,24 +14,26 @@ test "there are three adjustments, and a fourth hold changes nothing" {
 test "a pointer that's let go off the button still locks the width" {
   set_time_limit(120s)
   tab = start_monday()
+  wait_until_left(tab, 706)
   tab.hover("Hold to narrow")
   tab.pointer_down()
-  wait_until_left(tab, 712)
+  wait_until_left(tab, 698)
   tab.point_at(css("#room"), 20, 20)
   tab.press("space")
   expect report(tab)[0] == "Width 65"
   tab.pointer_up()
-  expect report(tab)[0] == "Corner in 345 steps"
+  expect report(tab)[0] == "Corner in 331 steps"
 }
 
 test "a touch that's interrupted locks the width" {
   set_time_limit(120s)
   tab = start_monday()
+  wait_until_left(tab, 706)
   tab.finger_down(css("#hold"), 20, 20)
-  wait_until_left(tab, 712)
+  wait_until_left(tab, 698)
   expect tab.is_visible("Release to lock")
   tab.cancel_touch()
-  expect report(tab)[0] == "Corner in 345 steps"
+  expect report(tab)[0] == "Corner in 331 steps"
 }
 
 test "Enter holds the focused button, and its repeats cost nothing" {
