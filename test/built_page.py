@@ -1,0 +1,64 @@
+#!/usr/bin/env -S python3 -B
+"""Checks on the built site, of what Stet's page tests can't cause or observe."""
+import time
+
+from chromium import open_page
+
+# `loudness()` is the highest sample that went to the speakers in the last 0.7 seconds or so.
+MICROPHONE = """
+{
+  const connect = AudioNode.prototype.connect
+  let meter
+  AudioNode.prototype.connect = function (target) {
+    if (target instanceof AudioDestinationNode) {
+      window.audio = this.context
+      if (meter?.context != audio) meter = new AnalyserNode(audio, { fftSize: 32768 })
+      connect.call(this, meter)
+    }
+    return connect.call(this, target)
+  }
+  window.loudness = () => {
+    const samples = new Float32Array(32768)
+    meter?.getFloatTimeDomainData(samples)
+    return Math.max(...samples)
+  }
+}
+"""
+
+
+def losing_the_focus_locks_the_width_and_pauses():
+    with open_page() as page:
+        page.start("monday")
+        page.key_down(" ")
+        page.play(0.4)
+        page.wait_for_button("Release to lock")
+
+        # A frame takes the focus as another window would, and the tab stays in view.
+        page.run("document.body.appendChild(document.createElement('iframe')).contentWindow.focus()")
+        page.wait_for_button("Resume")
+        page.play(3)
+        assert "65 by 34" in page.run("document.querySelector('#room').ariaLabel")
+
+
+def expect_sound(page):
+    # Sound runs in real time, so a busy machine may miss a note. This plays about thirty.
+    for _ in range(100):
+        page.play(0.2)
+        time.sleep(0.1)
+        if page.run("window.audio?.state == 'running' && loudness() > 0.01"):
+            return
+    raise AssertionError("the page is silent")
+
+
+def a_bounce_reaches_the_speakers():
+    with open_page(MICROPHONE) as page:
+        page.start("monday")
+        expect_sound(page)
+
+
+for check in [
+    losing_the_focus_locks_the_width_and_pauses,
+    a_bounce_reaches_the_speakers,
+]:
+    print(check.__name__, flush=True)
+    check()
