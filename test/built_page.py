@@ -56,9 +56,32 @@ def a_bounce_reaches_the_speakers():
         expect_sound(page)
 
 
+def sound_comes_back_after_the_browser_suspends_it():
+    with open_page(MICROPHONE) as page:
+        page.start("friday")
+        expect_sound(page)
+        for go_on in [lambda: page.press("p"), lambda: page.press(" "), lambda: page.start("monday")]:
+            page.press("p")
+            page.wait_for_button("Resume")
+            page.run("audio.suspend()")
+            go_on()
+            expect_sound(page)
+
+
+def the_game_plays_where_sound_is_missing_or_refused():
+    refusal = "AudioContext = function () { throw new DOMException('', 'NotSupportedError') }"
+    for setup in ["delete window.AudioContext", refusal]:
+        with open_page(setup) as page:
+            page.start("monday")
+            page.play(31)
+            page.wait_for_button("Try again")
+
+
 for check in [
     losing_the_focus_locks_the_width_and_pauses,
     a_bounce_reaches_the_speakers,
+    sound_comes_back_after_the_browser_suspends_it,
+    the_game_plays_where_sound_is_missing_or_refused,
 ]:
     print(check.__name__, flush=True)
     check()
