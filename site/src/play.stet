@@ -79,7 +79,10 @@ pub fn pause() {
   @is_paused = @current.phase == :running
 }
 
-pub fn resume() { @is_paused = false }
+pub fn resume() {
+  sound.prepare()
+  @is_paused = false
+}
 
 pub fn toggle_pause() {
   if @is_paused { resume() } else { pause() }

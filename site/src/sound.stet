@@ -29,9 +29,17 @@ fn notes_for(cue: Cue) -> List<Note> {
   }
 }
 
-// Some browsers allow sound only if it's set up during a click or a key press.
-pub fn prepare() {
-  if @audio is none and window.supports("AudioContext") { @audio = AudioContext() }
+// Some browsers allow sound only if it's set up during a click or a key press, and they may suspend
+// it while the player is away. If they refuse, the game goes on in silence.
+pub action prepare() {
+  restart if running
+
+  if @audio is none and window.supports("AudioContext") {
+    @audio = AudioContext() catch _ { return }
+  }
+
+  context = @audio else return
+  await context.resume() catch _ { return }
 }
 
 pub fn make(cue: Cue) {
