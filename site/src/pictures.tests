@@ -110,3 +110,20 @@ test "as time passes, the map's corners stay where they are and the clock emptie
   expect in_room(tab, 113, 45) == time_gone
   expect in_room(tab, 87, 45) == time_left
 }
+
+test "on a small phone, the label of a ring at the buzzer isn't cut off" {
+  set_time_limit(120s)
+  tab = start_monday()
+  tab.resize(320, 640)
+  wait_until_left(tab, 690)
+  tab.key_down("space")
+  wait_until_left(tab, 510)
+
+  // The ring is on step 717, and nothing but its label is light at this height.
+  box = tab.bounding_box(css("#map"))
+  rows = List.filled_by(10, row => (box.height - 24.0) / 2.0 + 30.0 + F64(row))
+  for (from_right, has_letters) in [(45.0, true), (2.5, false)] {
+    spots = rows.flat_map(y => [0.0, 1.0, 2.0].map(x => (box.width - from_right + x, y)))
+    expect spots.any(((x, y)) => tab.color_at(css("#map"), x, y).r > 150) == has_letters
+  }
+}
