@@ -25,6 +25,27 @@ MICROPHONE = """
 }
 """
 
+# Collects the words that are painted, and those that cross their canvas's edge. The close-up is
+# left out, since its mirror images go on in every direction.
+PROOFREADER = """
+{
+  window.painted = new Set()
+  window.cut_off = new Set()
+  // Nobody sees these frames, and they're much quicker without their paint.
+  for (const paint of ['fill', 'fillRect', 'stroke']) CanvasRenderingContext2D.prototype[paint] = () => {}
+  CanvasRenderingContext2D.prototype.fillText = function (text, x, y) {
+    if (this.canvas.id == 'close-up') return
+    const ink = this.measureText(text), { width, height } = this.canvas
+    const corners = [
+      { x: x - ink.actualBoundingBoxLeft, y: y - ink.actualBoundingBoxAscent },
+      { x: x + ink.actualBoundingBoxRight, y: y + ink.actualBoundingBoxDescent },
+    ].map(corner => this.getTransform().transformPoint(corner))
+    painted.add(text)
+    if (corners.some(at => at.x < 0 || at.y < 0 || at.x > width || at.y > height)) cut_off.add(text)
+  }
+}
+"""
+
 
 def losing_the_focus_locks_the_width_and_pauses():
     with open_page() as page:
@@ -77,11 +98,28 @@ def the_game_plays_where_sound_is_missing_or_refused():
             page.wait_for_button("Try again")
 
 
+def every_word_lands_inside_its_canvas():
+    with open_page(PROOFREADER) as page:
+        # On Monday and Wednesday, this hold brings the ring to within four steps of the end.
+        for day in ["monday", "tuesday", "wednesday", "thursday", "friday"]:
+            page.start(day)
+            page.play(1.4 if day == "monday" else 1.6)
+            page.key_down(" ")
+            for _ in range(31):
+                page.play(2)
+                if page.run("document.querySelector('#hold') == null"):
+                    break
+        assert {"next width", "MEETING ENDS", "CORNER!", "+4 watching"} <= set(page.run("[...painted]"))
+        cut_off = page.run("[...cut_off]")
+        assert cut_off == [], cut_off
+
+
 for check in [
     losing_the_focus_locks_the_width_and_pauses,
     a_bounce_reaches_the_speakers,
     sound_comes_back_after_the_browser_suspends_it,
     the_game_plays_where_sound_is_missing_or_refused,
+    every_word_lands_inside_its_canvas,
 ]:
     print(check.__name__, flush=True)
     check()
