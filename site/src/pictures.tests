@@ -122,8 +122,8 @@ test "on a small phone, the label of a ring at the buzzer isn't cut off" {
   // The ring is on step 717, and nothing but its label is light at this height.
   box = tab.bounding_box(css("#map"))
   rows = List.filled_by(10, row => (box.height - 24.0) / 2.0 + 30.0 + F64(row))
-  for (from_right, has_letters) in [(45.0, true), (2.5, false)] {
-    spots = rows.flat_map(y => [0.0, 1.0, 2.0].map(x => (box.width - from_right + x, y)))
+  for (from_right, has_letters) in [([45.0, 40.0, 35.0], true), ([2.5, 1.5, 0.5], false)] {
+    spots = rows.flat_map(y => from_right.map(x => (box.width - x, y)))
     expect spots.any(((x, y)) => tab.color_at(css("#map"), x, y).r > 150) == has_letters
   }
 }

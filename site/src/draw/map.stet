@@ -123,7 +123,9 @@ fn draw_near_miss(pen: Pen, layout: Layout, miss: NearMiss, is_past: Bool) {
 fn draw_next_notch(pen: Pen, at: Point) {
   pen.ring(at, 11, colors.text, width: 2.0)
   pen.line([at + Point(0, 12), at + Point(0, 26)], colors.text)
-  pen.label("next width", at + Point(0, 35), 11, colors.text)
+
+  // A small map hasn't room for half of the label after the meeting's end.
+  pen.label("next width", Point(min(at.x, pen.size.x - 40.0), at.y + 35.0), 11, colors.text)
 }
 
 fn draw_hit(pen: Pen, at: Point) {
