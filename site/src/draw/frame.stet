@@ -36,8 +36,10 @@ pub fn Frame.position(self) -> Point {
 
 pub fn Frame.recent_miss(self) -> NearMiss? {
   claim result is none or result == @game.near_misses.last()
-  claim if @game.near_misses.last()?.step == @game.step and @game.phase == :running {
-    result is not none
+
+  // The callout stays up for 30 steps, which is long enough to read, and never covers a result.
+  claim if @game.near_misses.last() is some(latest) {
+    (result is not none) == (@game.phase == :running and @game.step < latest.step + 30)
   }
 
   miss = try @game.near_misses.last()
