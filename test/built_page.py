@@ -61,6 +61,19 @@ def losing_the_focus_locks_the_width_and_pauses():
         assert "65 by 34" in page.run("document.querySelector('#room').ariaLabel")
 
 
+def only_the_main_mouse_button_holds():
+    with open_page() as page:
+        page.start("monday")
+        time.sleep(0.6)  # After this, a press isn't half of a double click.
+        box = page.run("document.querySelector('#hold').getBoundingClientRect().toJSON()")
+        at = {"x": box["x"] + 20, "y": box["y"] + 20, "clickCount": 1}
+        for button, label in [("right", "Hold to narrow"), ("left", "Release to lock")]:
+            page.call("Input.dispatchMouseEvent", type="mousePressed", button=button, **at)
+            page.play(0.3)
+            page.wait_for_button(label)
+            page.call("Input.dispatchMouseEvent", type="mouseReleased", button=button, **at)
+
+
 def expect_sound(page):
     # Sound runs in real time, so a busy machine may miss a note. This plays about thirty.
     for _ in range(100):
@@ -116,6 +129,7 @@ def every_word_lands_inside_its_canvas():
 
 for check in [
     losing_the_focus_locks_the_width_and_pauses,
+    only_the_main_mouse_button_holds,
     a_bounce_reaches_the_speakers,
     sound_comes_back_after_the_browser_suspends_it,
     the_game_plays_where_sound_is_missing_or_refused,

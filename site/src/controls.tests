@@ -170,3 +170,20 @@ test "reading the rules before the meeting doesn't start it paused" {
   tab.click("Start the meeting")
   wait_until_left(tab, 715)
 }
+
+test "a second finger neither takes over a hold nor ends it" {
+  set_time_limit(120s)
+  tab = start_monday()
+
+  // The second finger lifts twice within the time of a double tap, and once after it.
+  tab.finger_down(css("#hold"), 20, 20)
+  for left in [718, 714, 705] {
+    tab.finger_down(css("#hold"), 80, 20, finger: 2)
+    wait_until_left(tab, left)
+    tab.finger_up(finger: 2)
+  }
+
+  expect report(tab)[0] == "Width 65"
+  tab.finger_up()
+  expect report(tab)[0] == "Corner in 338 steps"
+}

@@ -60,6 +60,7 @@ test "three stars can be had from every place where a meeting can start" {
   loop {
     var game = copy lobby
     game.start()
+    run_until(edit game, 13)  // A mouse or a finger can't hold any sooner.
     while not has_three_star_release(game) {
       run_until(edit game, game.step + 20)
       expect not game.is_over()

@@ -29,3 +29,14 @@ test "a better width has a higher notch" {
   stars = each(1..=3)
   expect hertz(notes_for(:notch(stars))[0].pitch) > hertz(notes_for(:notch(stars - 1))[0].pitch)
 }
+
+test "the fanfare climbs note by note, the gasp rises and the groan falls" {
+  fanfare = notes_for(:fanfare).sorted_by(note => note.delay)
+  for i in 1..fanfare.size { expect fanfare[i].pitch > fanfare[i - 1].pitch }
+  expect notes_for(:gasp).all(note => note.bend > 0.0)
+  expect notes_for(:groan).all(note => note.bend < 0.0)
+}
+
+test "every sound can be heard, and none is loud enough to clip" (cue: Cue) {
+  expect 0.05 < notes_for(cue).sum(note => note.volume) <= 1.0
+}

@@ -78,3 +78,18 @@ test "a corner still pays when the browser has no room to save it" {
   win_one_star(tab)
   expect report(tab)[0] == "3,883 points"
 }
+
+test "a tab that missed another's save doesn't write over it" {
+  set_time_limit(120s)
+  tab = start_monday()
+  tab.store(
+    :local,
+    "records",
+    `{"by_meeting":{"friday":{"points":700,"stars":3}}}`,
+    is_heard: false,
+  )
+  win_one_star(tab)
+  tab.reload()
+  expect tab.name_of(css("#monday .stars")) == "1 of 3 stars"
+  expect tab.name_of(css("#friday .stars")) == "3 of 3 stars"
+}
