@@ -11,6 +11,7 @@ It's written in Stet, whose pages are experimental. It has only been tried in Ch
     stet run --watch    # serves it locally, and needs Node 22.15 or later
     stet prove          # proves the claims
     stet test           # runs the tests, of which the page's need Chromium
+    stet test --scripts # also checks the built site, and needs Python 3.10 or later
     stet release        # writes the site to site/dist
 
 ## The rules
@@ -36,6 +37,17 @@ Decided here, where the brief is silent:
 - For a second after a round ends, Space and the result's buttons do nothing, so that a late press can't dismiss it.
 - Pausing, opening the rules or leaving the tab locks the width and stops the clock.
 
+## Questions for the owner
+
+- **Should the briefest tap nudge the edge?** A press has to span a step, which is 42 ms, so a trackpad's tap may do nothing. It could always move the edge by one, but then the width would change after the release.
+- **Should the ring allow for reaction time?** It jumps when the shape meets the right edge. So a first press that comes a quarter of a second after a look gets a different corner 4 to 8 times in 100. The ring could fade just before it jumps.
+- **Should a near miss during a hold be judged afterward?** It's judged by the width when the first wall is hit. If the edge then moves, "Missed by 4" can really be a miss by 3.
+- **Should a near miss be heard over a notch?** When both come on one step, only the notch sounds.
+- **Should choosing a day ask first?** In the middle of a round it drops that round at once, even if it's the same day.
+- **Should F work during a pause?** It does, though nothing shows it until the round resumes at speed.
+- **Should short screens have their own layout?** At 375 by 553 the forecast has to be scrolled to, and at 667 by 375 the room and the big button can't both be seen.
+- **Should each day's record be saved separately?** If two tabs save within a few milliseconds, one result is lost. A tab pauses when it loses the focus, so one player shouldn't be able to cause that.
+
 ## What's proved
 
 The shape and its forecast:
@@ -53,7 +65,7 @@ The round (game.stet, near_miss.stet and meeting.stet):
 
 - The first corner ends it. There are points just when it ended in a corner, which can't be after the meeting's last step. They're the watchers times the step.
 - It has no stars without a corner. A corner earns one, two with at most a quarter of the meeting to spare, or three with at most a tenth.
-- It starts with one watcher. Hitting a wall with the other 1, 2, 3 or 4 steps ahead adds 4, 3, 2 or 1, and nothing else changes the count.
+- It starts with one watcher. Hitting a wall with the other 1, 2, 3 or 4 steps ahead, at the width that the step began with, adds 4, 3, 2 or 1, and nothing else changes the count.
 - The width changes only during a hold, only inward and by one at a time, and the edge never moves onto the shape. A hold that moves it spends just one of three adjustments, and any other hold is free.
 - A press is accepted whenever the meeting is running, an adjustment is left and the width is over 36. The edge then moves on the next step and at the meeting's pace, waits only for the shape, and stops at 36.
 - Each meeting is longer than the one before, and has a quicker edge.
@@ -64,6 +76,7 @@ The rest:
 - A corner that the map's geometry puts on the line ahead is one that the shape strikes (unfolded.stet).
 - Recording a result keeps the higher points and the higher stars, and leaves the other meetings' records alone (records.stet).
 - The fanfare is chosen just for a corner, and the groan just for an ending without one. A notch's sound is chosen by the stars that its width would earn. A near miss on any other step gets the gasp (cues.stet).
+- A near miss stays the one to call out for 30 steps, unless another comes or the round ends (draw/frame.stet).
 - The right figures go into the window's title, the near miss's callout, the labels of the map's dots and the corridor's "AND N MORE" (draw/). These four claims rest on Stet's experimental model of a page, and don't say that the words can be seen.
 
 ## What's only tested
@@ -71,21 +84,22 @@ The rest:
 The proofs stop at the page. They don't say that a key reaches the game, that a view shows the value that was worked out, or that a mark is drawn in the right place.
 
 - A whole round on each of the five days, and one with a second adjustment, against figures from a separate model: the ring, the promised points, the result and the saved best.
-- The page's other figures and words, the keys, mouse and touch, interrupted holds, pausing, fast-forward, slow motion, stalls and fitting a phone. After every event in these tests, two `tested claim`s in play.stet check that no hold goes on during a pause or a fast-forward.
-- Saving, including from two tabs at once, over unreadable records, and with the storage full. The browser has no lock on it, so of two saves within a few milliseconds, one may be lost.
+- The page's other figures and words, the keys, mouse and touch, interrupted holds, late presses, double clicks, losing the focus, pausing, fast-forward, slow motion, stalls and fitting a phone. After every event in these tests, two `tested claim`s in play.stet check that no hold goes on during a pause or a fast-forward.
+- Saving, including from two tabs at once, over unreadable records, and with the storage full.
 - The pictures, by reading back pixels: the map's marks, grid, star bands and deadline, the close-up's paths, the shape in its corner, the clock, and the watchers at the table and in the corridor.
 - That the map's geometry leaves out no corner, on its line or beside it.
 - That every meeting says "never" until it's adjusted, and that three stars can be had in it. Both are tried from every place where it can start.
 - Each day's length and pace.
-- That a bounce makes a sound, that a better width has a higher notch, and that muting stops the notes.
+- That a bounce reaches the speakers, that a better width has a higher notch, which way each tune goes, and that muting stops the notes. Start and Resume wake audio that the browser has suspended, and the game plays without it.
+- That the words of the room and the map stay inside their canvases on a small phone, through one round on each day.
 
-The rest of the artwork, and where the canvases' words land, was only looked at. No test takes the focus from the window without hiding the tab. Nobody has listened to the sounds.
+The rest of the artwork, and whether anything covers a word, was only looked at. Nobody has listened to the sounds.
 
 No rule of the game rests on a check at run time. Outside the functions that are proved never to panic, Stet's usual guards on indexes and overflow remain.
 
 ## The code
 
-It's all in site/src.
+It's all in site/src, apart from the checks on the built site, which are in test/.
 
 | | |
 |-|-|
