@@ -1,7 +1,7 @@
 // The buttons change places as a round goes on, so a press can land on one that it wasn't meant
 // for.
 import test_tabs { BrowserTab, css, wait }
-import ./player { figure, hold_until_left, open_game, report, start_monday, wait_until_left }
+import ./player { Hand, figure, hold_until_left, lift, open_game, push, report, start_monday, wait_until_left }
 
 with test_tabs
 
@@ -69,23 +69,15 @@ test "a double click on Resume leaves the promised corner alone" {
   expect report(tab)[0] == "Corner in 323 steps" and figure(tab, "adjustments") == 2
 }
 
-type Hand = mouse | finger
-
 fn push_big_button(tab: BrowserTab, hand: Hand, time: Duration) {
-  if hand == :mouse {
-    tab.hover(css(".big"))
-    tab.pointer_down()
-  } else {
-    tab.finger_down(css(".big"), 20, 20)
-  }
-
+  push(tab, hand)
   wait(time)
-  if hand == :mouse { tab.pointer_up() } else { tab.finger_up() }
+  lift(tab, hand)
 }
 
 test "whatever sets the clock going, a second click is free and a hold still narrows" {
   set_time_limit(10m)
-  (hand, is_resuming) = (each(Hand.all), each(false, true))
+  (hand, is_resuming) = (each(Hand.mouse, Hand.finger), each(false, true))
   tab = open_game()
   for (gap, time_down, spent) in [
     (40ms, 60ms, 0),

@@ -47,3 +47,37 @@ pub fn hold_until_left(tab: BrowserTab, steps: Int) {
   wait_until_left(tab, steps)
   tab.key_up("space")
 }
+
+pub type Hand = space | enter | mouse | finger
+
+pub fn push(tab: BrowserTab, hand: Hand) {
+  match hand {
+    :space | :enter => tab.key_down(hand.name)
+    :mouse => {
+      tab.hover(css(".big"))
+      tab.pointer_down()
+    }
+    :finger => tab.finger_down(css(".big"), 20, 20)
+  }
+}
+
+pub fn lift(tab: BrowserTab, hand: Hand) {
+  match hand {
+    :space | :enter => tab.key_up(hand.name)
+    :mouse => tab.pointer_up()
+    :finger => tab.finger_up()
+  }
+}
+
+// The tap lasts 10 ms, and comes early enough in its step to be over before the next.
+pub fn tap_with_left(tab: BrowserTab, steps: Int, hand: Hand = :space) {
+  wait_until_left(tab, steps + 1)
+  for _ in 0..20 {
+    if figure(tab, "steps-left") > steps { wait(15ms) }
+  }
+
+  push(tab, hand)
+  wait(10ms)
+  lift(tab, hand)
+  expect figure(tab, "steps-left") == steps
+}
