@@ -32,7 +32,7 @@ pub type Game {
   pub readonly adjustments_left: Int = adjustments_allowed,
 }
   claim 0 <= @adjustments_left <= 3
-  claim if @edge == :pressed { @adjustments_left > 0 }
+  claim if @edge == :pressed { @adjustments_left > 0 and @shape.window_width() > 36 }
   claim if @edge != :locked { @phase == :running }
   claim if @edge is :sliding(wait) { 0 <= wait < @meeting.pace and @adjustments_left < 3 }
   claim 36 <= @shape.window_width() <= @meeting.opening().window_width()

@@ -1,7 +1,9 @@
 // The buttons change places as a round goes on, so a press can land on one that it wasn't meant
 // for.
 import test_tabs { BrowserTab, css, wait }
-import ./player { Hand, figure, hold_until_left, lift, open_game, push, report, start_monday, wait_until_left }
+import ./player {
+  Hand, figure, hold_until_left, lift, open_game, push, report, start_monday, wait_until_left,
+}
 
 with test_tabs
 

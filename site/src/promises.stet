@@ -89,3 +89,22 @@ pub proof fn a_slow_release_costs_nothing(game: Game) {
     identical(released(next), stepped(released(game)))
   }
 }
+
+// However soon an accepted press is let go, it narrows by one within four steps, costs one
+// adjustment and brings the ring's corner. Only the round's end can stop that, and then it's free.
+pub proof fn every_tap_counts(game: Game) {
+  require game.edge == :pressed
+
+  spec width = game.shape.window_width()
+  spec ring = Outlook(game).next_notch
+  spec soon = waited(released(game), 4)
+  spec ended = waited(released(game), game.steps_left())
+  claim not soon.is_held() and soon.shape.window_width() == ended.shape.window_width()
+  claim if ended.shape.window_width() == width {
+    soon.is_over() and ended.adjustments_left == game.adjustments_left and ring is none
+  } else {
+    ended.shape.window_width() == width - 1
+      and ended.adjustments_left == game.adjustments_left - 1
+      and if ended.phase == :cornered { ring == ended.step } else { ring is none }
+  }
+}
