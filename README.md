@@ -2,7 +2,7 @@
 
 Everyone in a dull meeting is secretly watching a screensaver. Narrow its window so that the shape strikes a corner as late as possible before the meeting ends.
 
-**Hold** the big button or Space to slide the window's right edge inward. **Release** to lock the width and get a forecast. The map under the room unfolds the bouncing path into one straight line, with later to the right. A gold diamond is a corner, a pink dot is a near miss, and a white ring is where one more nudge would put the corner. F fast-forwards, P pauses and M mutes.
+**Hold** the big button or Space to slide the window's right edge inward. **Release** to lock the width and get a forecast, or **tap** to narrow it by one. The map under the room unfolds the bouncing path into one straight line, with later to the right. A gold diamond is a corner, a pink dot is a near miss, and a white ring is where one more nudge would put the corner. F fast-forwards, P pauses and M mutes.
 
 There are five meetings, each longer than the last and with a quicker edge. The browser remembers your best in each.
 
@@ -30,7 +30,10 @@ Decided here, where the brief is silent:
 - A corner pays the watchers times the step that it came on. It earns one star, two in the meeting's last quarter, or three in its last tenth.
 - A near miss is hitting one wall with the other 1 to 4 steps ahead. It draws 4, 3, 2 or 1 watchers.
 - The edge waits while the shape is in its way, so a wall can't be brought to the shape. It stops at a width of 36.
-- An adjustment is spent when the edge first moves, so a hold that moves nothing is free.
+- An adjustment is spent when the edge first moves.
+- A press that's let go before the edge has moved is a tap. It counts as a hold that's let go just after that first move, which comes within four steps. So it narrows by exactly one, for one adjustment, and brings the ring's corner. Until then the page looks as it does during a hold. A new press in that time carries on the same hold.
+- Before its first move, a tap or a hold is dropped, and is free, if the game is paused, the round ends or the browser cancels the touch. A canceled touch that was carrying on a tap drops the tap too, since they're one hold.
+- Every forecast that's shown is exact, and the width never changes after it without a new press.
 - The white ring is for the edge's very next move, by a press now or by the hold that's under way. A later press may have a different corner, and the ring moves to show it.
 - The shape bounces before the meeting starts, so each try begins somewhere else.
 - In the half second after Start or Resume, a click or a touch on the big button counts only if it outlasts that time, so a double click is free. Keys work at once.
@@ -39,7 +42,6 @@ Decided here, where the brief is silent:
 
 ## Questions for the owner
 
-- **Should the briefest tap nudge the edge?** A press has to span a step, which is 42 ms, so a trackpad's tap may do nothing. It could always move the edge by one, but then the width would change after the release.
 - **Should the ring allow for reaction time?** It jumps when the shape meets the right edge. So a first press that comes a quarter of a second after a look gets a different corner 4 to 8 times in 100. The ring could fade just before it jumps.
 - **Should a near miss during a hold be judged afterward?** It's judged by the width when the first wall is hit. If the edge then moves, "Missed by 4" can really be a miss by 3.
 - **Should a near miss be heard over a notch?** When both come on one step, only the notch sounds.
@@ -60,14 +62,16 @@ What the player is promised, at any moment of any round (promises.stet):
 
 - Lock the width and wait, and you get just the points, watchers, corner and near misses that were promised.
 - Press now, or go on holding, and let go after the edge's next move, and the corner comes on the white ring's step. With no ring, either the edge can't move or that move brings no corner in time. It makes no difference when you let go, until the edge moves again.
+- Let go of an accepted press before the edge has moved, and within four steps the window is narrower by exactly one, for one adjustment, and stays so. The corner comes on the ring's step, and with no ring there's none. If the round ends before that move, the tap is free.
+- Once there's no hold or waiting tap, only a new press can change the width or spend an adjustment. That the page gives its forecast only then is tested.
 
 The round (game.stet, near_miss.stet and meeting.stet):
 
 - The first corner ends it. There are points just when it ended in a corner, which can't be after the meeting's last step. They're the watchers times the step.
 - It has no stars without a corner. A corner earns one, two with at most a quarter of the meeting to spare, or three with at most a tenth.
 - It starts with one watcher. Hitting a wall with the other 1, 2, 3 or 4 steps ahead, at the width that the step began with, adds 4, 3, 2 or 1, and nothing else changes the count.
-- The width changes only during a hold, only inward and by one at a time, and the edge never moves onto the shape. A hold that moves it spends just one of three adjustments, and any other hold is free.
-- A press is accepted whenever the meeting is running, an adjustment is left and the width is over 36. The edge then moves on the next step and at the meeting's pace, waits only for the shape, and stops at 36.
+- The width changes only during a hold or a waiting tap, only inward and by one at a time, and the edge never moves onto the shape. A hold that moves it spends just one of three adjustments, and any other hold is free.
+- A press is accepted whenever the meeting is running, the button is up, an adjustment is left and the width is over 36. The edge then moves on the next step and at the meeting's pace, waits only for the shape, and stops at 36.
 - Each meeting is longer than the one before, and has a quicker edge.
 - Taking a step, and working out the steps to the corner, the ending and the ring, always finish and never panic.
 
@@ -84,7 +88,7 @@ The rest:
 The proofs stop at the page. They don't say that a key reaches the game, that a view shows the value that was worked out, or that a mark is drawn in the right place.
 
 - A whole round on each of the five days, and one with a second adjustment, against figures from a separate model: the ring, the promised points, the result and the saved best.
-- The page's other figures and words, the keys, mouse and touch, interrupted holds, late presses, double clicks, losing the focus, pausing, fast-forward, slow motion, stalls and fitting a phone. After every event in these tests, two `tested claim`s in play.stet check that no hold goes on during a pause or a fast-forward.
+- The page's other figures and words, the keys, mouse and touch, interrupted holds, taps and what drops them, late presses, double clicks, losing the focus, pausing, fast-forward, slow motion, stalls and fitting a phone. After every event in these tests, two `tested claim`s in play.stet check that no hold goes on during a pause or a fast-forward.
 - Saving, including from two tabs at once, over unreadable records, and with the storage full.
 - The pictures, by reading back pixels: the map's marks, grid, star bands and deadline, the close-up's paths, the shape in its corner, the clock, and the watchers at the table and in the corridor.
 - That the map's geometry leaves out no corner, on its line or beside it.

@@ -92,9 +92,9 @@ view HoldButton() {
     if @is_new { @early_pointers.push(id) } else { play.press(:pointer(id)) }
   }
 
-  fn let_go(id: Int) {
+  fn let_go(id: Int, is_canceled: Bool = false) {
     @early_pointers.retain(other => other != id)
-    play.release(:pointer(id))
+    if is_canceled { play.cancel(:pointer(id)) } else { play.release(:pointer(id)) }
   }
 
   <button
@@ -107,7 +107,7 @@ view HoldButton() {
     // With a handler for moves, the button hears of a release even outside its edges.
     on.pointermove={}
     on.pointerup={let_go(event.id)}
-    on.pointercancel={let_go(event.id)}
+    on.pointercancel={let_go(event.id, is_canceled: true)}
     on.contextmenu={event.prevent_default()}
     on.keydown.enter={hold_with(event)}
   >

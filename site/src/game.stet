@@ -10,8 +10,9 @@ pub const narrowest_span = 24
 pub type Phase = lobby | running | cornered | adjourned
 
 // The window's right edge. It's `pressed` until its first move, which is when an adjustment is
-// spent, and `wait` counts down the steps to its next.
-pub type Edge = locked | pressed | sliding(wait: Int)
+// spent, and `wait` counts down the steps to its next. If it's let go before that first move, it's
+// `tapped`, and the hold goes on by itself until the move is made.
+pub type Edge = locked | pressed | tapped | sliding(wait: Int)
 
 pub spec fn Edge.steps_of_rest(self) -> Int {
   if self is :sliding(wait) { wait } else { 0 }
@@ -32,7 +33,7 @@ pub type Game {
   pub readonly adjustments_left: Int = adjustments_allowed,
 }
   claim 0 <= @adjustments_left <= 3
-  claim if @edge == :pressed { @adjustments_left > 0 and @shape.window_width() > 36 }
+  claim if @edge is :pressed | :tapped { @adjustments_left > 0 and @shape.window_width() > 36 }
   claim if @edge != :locked { @phase == :running }
   claim if @edge is :sliding(wait) { 0 <= wait < @meeting.pace and @adjustments_left < 3 }
   claim 36 <= @shape.window_width() <= @meeting.opening().window_width()
@@ -86,11 +87,14 @@ pub fn Game.start(edit self) {
 pub fn Game.can_press(self) -> Bool {
   claim result
     == (@phase == :running
-      and @edge == :locked
+      and @edge is :locked | :tapped
       and @adjustments_left >= 1
       and @shape.window_width() > 36)
 
-  @phase == :running and not @is_held() and @adjustments_left > 0 and not @is_narrowest()
+  @phase == :running
+    and @edge is :locked | :tapped
+    and @adjustments_left > 0
+    and not @is_narrowest()
 }
 
 pub fn Game.press(edit self) {
@@ -101,6 +105,14 @@ pub fn Game.press(edit self) {
 }
 
 pub fn Game.release(edit self) {
+  claim identical(self, Game { ..old self, edge: @edge })
+  claim @edge == (if old @edge is :pressed | :tapped { :tapped } else { :locked })
+
+  @edge = if @edge is :pressed | :tapped { :tapped } else { :locked }
+}
+
+// Ends a hold at once, even if it hasn't moved the edge.
+pub fn Game.lock(edit self) {
   claim identical(self, Game { ..old self, edge: :locked })
 
   @edge = :locked
@@ -146,11 +158,18 @@ pub fn Game.advance(edit self) {
 
   claim if not old @is_held() and not old @is_over() { @shape == moved and not @is_held() }
 
-  // A hold lasts as long as the round does. Its edge moves as soon as it's due and has room, and
-  // is due again after the meeting's pace.
-  claim @is_held() == (old @edge != :locked and @phase == :running)
+  // A hold lasts as long as the round does, and a tap until it has moved the edge. The edge moves
+  // as soon as it's due and has room, and is due again after the meeting's pace.
+  claim @is_held()
+    == (old @is_held()
+      and @phase == :running
+      and (old @edge != :tapped or @shape.window_width() == width))
   claim (@shape.window_width() != width)
-    == (@is_held() and old @edge.steps_of_rest() == 0 and width > 36 and is_clear_of_edge(moved))
+    == (old @is_held()
+      and @phase == :running
+      and old @edge.steps_of_rest() == 0
+      and width > 36
+      and is_clear_of_edge(moved))
   claim if @is_held() {
     @edge.steps_of_rest()
       == if @shape.window_width() != width {
@@ -163,9 +182,11 @@ pub fn Game.advance(edit self) {
   // A hold is charged only once.
   claim (@edge == :pressed)
     == (old @edge == :pressed and @is_held() and @shape.window_width() == width)
+  claim (@edge == :tapped)
+    == (old @edge == :tapped and @is_held() and @shape.window_width() == width)
 
   // It can't start sliding without spending an adjustment.
-  claim if old @edge == :pressed and @shape.window_width() != width {
+  claim if old @edge is :pressed | :tapped and @shape.window_width() != width {
     @adjustments_left == old @adjustments_left - 1
   } else {
     @adjustments_left == old @adjustments_left
@@ -187,9 +208,9 @@ pub fn Game.advance(edit self) {
   } else if @edge is :sliding(wait) and wait > 0 {
     @edge = :sliding(wait - 1)
   } else if @edge != :locked and narrowed(@shape.across) is some(across) {
-    if @edge == :pressed { @adjustments_left -= 1 }
+    if @edge is :pressed | :tapped { @adjustments_left -= 1 }
     @shape.across = across
-    @edge = :sliding(@meeting.pace - 1)
+    @edge = if @edge == :tapped { :locked } else { :sliding(@meeting.pace - 1) }
   }
 }
 

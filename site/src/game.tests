@@ -58,13 +58,23 @@ test "a fourth hold does nothing" {
   expect (game.shape.window_width(), game.adjustments_left) == (63, 0)
 }
 
-test "the edge waits for the shape, and a hold that moves nothing is free" {
+test "the edge waits for the shape, and a hold that's dropped before it moves is free" {
   var game = started(:monday)
   run_until(edit game, 34)  // The shape reaches the edge on step 36.
   hold_until(edit game, 37)
-  expect (game.shape.window_width(), game.adjustments_left) == (66, 3)
+  game.lock()
+  expect (game.shape.window_width(), game.adjustments_left, game.is_held()) == (66, 3, false)
   hold_until(edit game, 38)
   expect (game.shape.window_width(), game.adjustments_left) == (65, 2)
+}
+
+test "a tap that the round's end overtakes is free" {
+  (tap, width, left) = each((718, 65, 2), (719, 66, 3))
+  var game = started(:monday)
+  run_until(edit game, tap)
+  hold_until(edit game, tap)
+  run_until(edit game, 720)
+  expect (game.shape.window_width(), game.adjustments_left) == (width, left)
 }
 
 test "the edge stops at the narrowest width" {

@@ -21,7 +21,7 @@ pub view Help() {
       <li>
         <b>"Hold"</b> " the big button or Space, and the window's edge slides in. "
         <b>"Release"</b>
-        " to lock the width and get an exact forecast. You can do that three times, and the edge never goes back."
+        " to lock the width and get an exact forecast. A quick tap narrows it by one. You can do that three times, and the edge never goes back."
       </li>
       <li>
         <b class="teal">"The map"</b>

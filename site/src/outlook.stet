@@ -3,7 +3,7 @@ import ./forecast { no_corner_is_overlooked, steps_to_corner }
 import ./game { Game }
 import ./near_miss { watchers_along }
 import ./orbit { after }
-import ./promises { held_until_it_moves, pressed, released, waited }
+import ./promises { held_until_it_moves, locked, pressed, waited }
 
 // The numbers are steps from now.
 pub type Forecast = in_time(Int) | too_late(Int) | no_corner
@@ -34,7 +34,7 @@ pub fn left_alone(game: Game) -> Game {
   claim result.watchers() == game.watchers() + watchers_along(game.shape, result.step - game.step)
   claim result.meeting == game.meeting and result.step >= game.step and result.is_over()
   claim if game.phase != :lobby {
-    identical(result, waited(released(game), result.step - game.step))
+    identical(result, waited(locked(game), result.step - game.step))
   }
 
   claim terminates
@@ -42,7 +42,7 @@ pub fn left_alone(game: Game) -> Game {
 
   var later = copy game
   later.start()
-  later.release()
+  later.lock()
   while later.phase == :running {
     decreases later.steps_left()
     invariant later.watchers()

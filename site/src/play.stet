@@ -74,8 +74,13 @@ pub fn release(with_what: Holder) {
   if @holder == with_what { @current.release() }
 }
 
+// The player didn't let go, so this is never a tap.
+pub fn cancel(with_what: Holder) {
+  if @holder == with_what { @current.lock() }
+}
+
 pub fn pause() {
-  @current.release()
+  @current.lock()
   @is_paused = @current.phase == :running
 }
 
