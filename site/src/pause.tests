@@ -1,4 +1,5 @@
-import test_tabs { wait }
+import test_tabs { css, wait }
+import ./controls
 import ./player { figure, start_monday, wait_until_left }
 
 with test_tabs
@@ -13,4 +14,27 @@ test "F does nothing during a pause" {
   wait(1s)
   expect figure(tab, "steps-left") == 696 - 24
   expect tab.attribute("Fast-forward", "aria-pressed") == "false"
+}
+
+// The shortcuts come from the page's own list, so one that's added later is tried too.
+test "whatever is pressed during a pause, the round resumes as it was" {
+  set_time_limit(240s)
+  tab = start_monday()
+  was_hurrying = each(false, true)
+  if was_hurrying { tab.press("f") }
+  for key in controls.commands.map(command => command.keys) + ["space", "enter"] {
+    if key == "p" { continue }
+    before = tab.texts(css(".panel"))
+    tab.press("p")
+    tab.press_in("Mute", key)
+    wait(200ms)
+    tab.press("p")
+    expect tab.texts(css(".panel")) == before
+    expect tab.attribute("Fast-forward", "aria-pressed") == "{was_hurrying}"
+
+    left = figure(tab, "steps-left")
+    wait(1s)
+    expect left - figure(tab, "steps-left") == if was_hurrying { 120 } else { 24 }
+    if tab.is_visible("Unmute") { tab.press("m") }
+  }
 }
