@@ -38,7 +38,7 @@ Decided here, where the brief is silent:
 - The shape bounces before the meeting starts, so each try begins somewhere else.
 - In the half second after Start or Resume, a click or a touch on the big button counts only if it outlasts that time, so a double click is free. Keys work at once.
 - For a second after a round ends, Space and the result's buttons do nothing, so that a late press can't dismiss it.
-- Pausing, opening the rules or leaving the tab locks the width and stops the clock.
+- Pausing, opening the rules or leaving the tab locks the width and stops the clock. F does nothing during a pause, and the round resumes at the speed that it had.
 
 ## Questions for the owner
 
@@ -46,7 +46,6 @@ Decided here, where the brief is silent:
 - **Should a near miss during a hold be judged afterward?** It's judged by the width when the first wall is hit. If the edge then moves, "Missed by 4" can really be a miss by 3.
 - **Should a near miss be heard over a notch?** When both come on one step, only the notch sounds.
 - **Should choosing a day ask first?** In the middle of a round it drops that round at once, even if it's the same day.
-- **Should F work during a pause?** It does, though nothing shows it until the round resumes at speed.
 - **Should short screens have their own layout?** At 375 by 553 the forecast has to be scrolled to, and at 667 by 375 the room and the big button can't both be seen.
 - **Should each day's record be saved separately?** If two tabs save within a few milliseconds, one result is lost. A tab pauses when it loses the focus, so one player shouldn't be able to cause that.
 
@@ -88,7 +87,7 @@ The rest:
 The proofs stop at the page. They don't say that a key reaches the game, that a view shows the value that was worked out, or that a mark is drawn in the right place.
 
 - A whole round on each of the five days, and one with a second adjustment, against figures from a separate model: the ring, the promised points, the result and the saved best.
-- The page's other figures and words, the keys, mouse and touch, interrupted holds, taps and what drops them, late presses, double clicks, losing the focus, pausing, fast-forward, slow motion, stalls and fitting a phone. After every event in these tests, two `tested claim`s in play.stet check that no hold goes on during a pause or a fast-forward.
+- The page's other figures and words, the keys, mouse and touch, interrupted holds, taps and what drops them, late presses, double clicks, losing the focus, pausing and each key during it, fast-forward, slow motion, stalls and fitting a phone. After every event in these tests, two `tested claim`s in play.stet check that no hold goes on during a pause or a fast-forward.
 - Saving, including from two tabs at once, over unreadable records, and with the storage full.
 - The pictures, by reading back pixels: the map's marks, grid, star bands and deadline, the close-up's paths, the shape in its corner, the clock, and the watchers at the table and in the corridor.
 - That the map's geometry leaves out no corner, on its line or beside it.

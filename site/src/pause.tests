@@ -20,6 +20,7 @@ test "F does nothing during a pause" {
 test "whatever is pressed during a pause, the round resumes as it was" {
   set_time_limit(240s)
   tab = start_monday()
+  wait_until_left(tab, 710)  // From here, no second ends on the very instant of a step.
   was_hurrying = each(false, true)
   if was_hurrying { tab.press("f") }
   for key in controls.commands.map(command => command.keys) + ["space", "enter"] {

@@ -94,6 +94,7 @@ pub fn toggle_pause() {
 }
 
 pub fn toggle_hurry() {
+  if @is_paused { return }
   if @current.phase == :running and not @current.is_held() { @is_hurrying = not @is_hurrying }
 }
 
