@@ -38,7 +38,7 @@ Decided here, where the brief is silent:
 - The shape bounces before the meeting starts, so each try begins somewhere else.
 - In the half second after Start or Resume, a click or a touch on the big button counts only if it outlasts that time, so a double click is free. Keys work at once.
 - For a second after a round ends, Space and the result's buttons do nothing, so that a late press can't dismiss it.
-- Pausing, opening the rules or leaving the tab locks the width and stops the clock. F does nothing during a pause, and the round resumes at the speed that it had.
+- Pausing, opening the rules or leaving the tab locks the width and stops the clock. The room says "Paused", below the screensaver. F does nothing during a pause, and the round resumes at the speed that it had.
 
 ## Questions for the owner
 

@@ -65,6 +65,23 @@ h1 em {
 .map { grid-area: map }
 .close-up { grid-area: close-up }
 
+/* However the room is scaled, the screen on its wall ends by 68% of the way down. */
+.paused {
+  position: absolute;
+  top: 72%;
+  left: 50%;
+  translate: -50%;
+  margin: 0;
+  padding: 0.2em 0.9em;
+  border: 2px solid var(--path);
+  border-radius: 1em;
+  background: var(--night);
+  color: white;
+  font-size: clamp(0.9rem, 4vmin, 1.8rem);
+  font-weight: 700;
+  line-height: 1.2;
+}
+
 figure {
   display: grid;
   grid-template-rows: auto 1fr;

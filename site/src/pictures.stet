@@ -16,6 +16,7 @@ pub view Room() {
       aria-label="A shape bounces in a window that's {@shape.window_width()} by {@shape.window_height()}."
       on.mount={await keep_painting(element, pen => draw_room(pen, play.this_frame()))}
     ></canvas>
+    if play.is_paused { <p class="paused" role="status">"Paused"</p> }
   </div>
 }
 
