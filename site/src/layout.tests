@@ -1,26 +1,119 @@
 // What has to be on the screen, at every size that the game is meant for.
-import test_tabs { BrowserTab, css }
-import ./player { start_monday, tap_with_left, wait_until_left }
+import test_tabs { BoundingBox, BrowserTab, css, wait }
+import ./player { open_game, report, tap_with_left, wait_until_left }
 
 with test_tabs
 
-fn is_on_screen(tab: BrowserTab, selector: Str, width: Int, height: Int) -> Bool {
-  boxes = tab.bounding_boxes(css(selector))
-  not boxes.is_empty()
-    and boxes.all(
-      box => box.x >= 0.0
-        and box.y >= 0.0
-        and box.x + box.width <= F64(width)
-        and box.y + box.height <= F64(height)
-    )
+const common_screens: List<(Int, Int)> = [
+  (360, 550), (375, 553), (640, 330), (667, 375), (844, 390), (1366, 625), (1280, 720),
+]
+
+// Each pair of a width and a height that's at the least, or on either side of a change of layout.
+fn borderline_screens() -> List<(Int, Int)> {
+  widths = [360, 639, 640, 736, 737, 1024, 1025, 1920]
+  heights = [330, 400, 550, 575, 576, 719, 720, 767, 768, 1100]
+  screens = widths.flat_map(width => heights.map(height => (width, height)))
+  screens.filter(((width, height)) => width >= 640 or height >= 550)
 }
 
-test "a short screen shows the room, the map, the forecast and the buttons at once" {
-  set_time_limit(120s)
-  (width, height) = each((667, 375), (375, 553), (844, 390))
-  tab = start_monday()
-  tab.resize(width, height)
+// No two of these may overlap.
+const parts = "h1, button, #room, figcaption, canvas, .report > *, .best, dt, dd"
+
+const essentials = "#room, #map, .report > *, #adjustments, .controls button"
+
+fn is_inside(box: BoundingBox, outer: BoundingBox) -> Bool {
+  slack = 0.02  // The browser lays a page out in 64ths of a pixel.
+  box.x >= outer.x - slack
+    and box.y >= outer.y - slack
+    and box.x + box.width <= outer.x + outer.width + slack
+    and box.y + box.height <= outer.y + outer.height + slack
+}
+
+fn faults_at(tab: BrowserTab, width: Int, height: Int) -> List<Text> {
+  screen = BoundingBox { x: 0, y: 0, width: F64(width), height: F64(height) }
+  boxes = tab.bounding_boxes(css(parts))
+  words = tab.bounding_boxes(css(".report, .report > *"))
+
+  // At this one size, the header keeps the smaller buttons that it always had.
+  buttons = if (width, height) == (1280, 720) { ".controls button" } else { "button" }
+  checks = [
+    ("off the screen", tab.bounding_boxes(css(essentials)).all(box => is_inside(box, screen))),
+    ("words cut off", words.all(box => is_inside(box, words[0]))),
+    ("overlap", boxes.all(box => boxes.count(other => other.overlaps(box)) == 1)),
+    ("too wide", not tab.overflows_horizontally(css("html, h1, button, .panel, .report"))),
+    (
+      "small button",
+      tab.bounding_boxes(css(buttons)).all(box => min(box.width, box.height) >= 40.0),
+    ),
+
+    // The map needs this much to keep its deadline, its ring's label and its stars apart.
+    ("small picture", tab.bounding_boxes(css("canvas")).all(box => box.height >= 106.0)),
+  ]
+
+  checks.filter(check => not check.1).map(check => "{width} by {height}: {check.0}")
+}
+
+// Checks the page as it stands on each screen, and returns where the big button is on each.
+fn check_on(tab: BrowserTab, screens: [(Int, Int)]) -> List<BoundingBox> {
+  var faults = List<Text>(), places = List<BoundingBox>()
+  for (width, height) in screens {
+    tab.resize(width, height)
+    faults.append(faults_at(tab, width, height))
+    places.push(tab.bounding_box(css(".big")))
+  }
+
+  expect faults.join(", ") == ""
+  tab.resize(390, 800)
+  places
+}
+
+test "a win and then a loss fit the screen throughout, and the big button stays put" {
+  set_time_limit(10m)
+  screens = if each(false, true) { borderline_screens() } else { common_screens }
+  tab = open_game()
+  places = check_on(tab, screens)
+  tab.press("space")
   tap_with_left(tab, 696)
   wait_until_left(tab, 695)
-  expect is_on_screen(tab, "#room, #map, .headline, #adjustments, .controls button", width, height)
+  expect report(tab)[0] == "Corner in 328 steps" and check_on(tab, screens) == places
+  tab.press("p")
+  expect tab.is_visible("Resume") and check_on(tab, screens) == places
+  tab.press("p")
+  tab.press("f")
+  wait(7s)
+  expect report(tab)[0] == "3,883 points" and check_on(tab, screens) == places
+
+  // From here on, the panel has a best score to show too.
+  tab.click("Try again")
+  expect tab.is_visible(css(".best")) and check_on(tab, screens) == places
+  tab.press("space")
+  for (left, headline) in [
+    (696, "Corner in 328 steps"),
+    (671, "Never"),
+    (646, "Corner in 1,084 steps"),
+  ] {
+    tap_with_left(tab, left)
+    wait_until_left(tab, left - 1)
+    expect report(tab)[0] == headline and check_on(tab, screens) == places
+  }
+
+  tab.press("f")
+  wait(7s)
+  expect report(tab)[0] == "No corner, no points" and check_on(tab, screens) == places
+}
+
+test "at 1280 by 720, the room, the panel, the big button and the figures keep their places" {
+  set_time_limit(120s)
+  tab = open_game()
+  tab.resize(1280, 720)
+  boxes = tab.bounding_boxes(css("header, .room, .panel, .big, figure"))
+  expect boxes.map(box => [box.x, box.y, box.width, box.height].map(n => n.to_fixed(0)).join(" "))
+    == [
+      "16 12 1248 32",
+      "16 56 924 446",
+      "952 56 312 446",
+      "970 362 277 72",
+      "16 514 924 194",
+      "952 514 312 194",
+    ]
 }
