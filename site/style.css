@@ -15,16 +15,18 @@
 
 html, body, .game { background: var(--night) }
 
+/* The rows follow the screen and never the words, so nothing moves during a round. They use svh,
+   which also stays the same when a phone's address bar comes and goes. */
 .game {
   display: grid;
   grid-template:
     "top top" auto
-    "room panel" minmax(25rem, 1fr)
-    "map close-up" clamp(10rem, 27dvh, 17rem)
+    "room panel" minmax(20rem, 1fr)
+    "map close-up" clamp(10rem, 27svh, 17rem)
     / minmax(0, 1fr) 19.5rem;
   gap: 0.75rem;
   max-width: 100rem;
-  min-height: min(100dvh, 64vw, 64rem);
+  min-height: min(100svh, max(64vw, 52rem), 64rem);
   margin: 0 auto;
   padding: 0.75rem 1rem;
 }
@@ -63,6 +65,7 @@ h1 em {
 
 .room { grid-area: room; border-radius: 0.9rem }
 .map { grid-area: map }
+.map .picture { min-height: 6.75rem }
 .close-up { grid-area: close-up }
 
 /* However the room is scaled, the screen on its wall ends by 68% of the way down. */
@@ -115,13 +118,15 @@ figcaption h2 { margin: 0 auto 0 0 }
   display: flex;
   flex-direction: column;
   gap: 0.9rem;
+  contain: size;
   padding: 1.1rem;
   border-radius: 0.9rem;
   background: var(--surface);
   font-variant-numeric: tabular-nums;
 }
 
-.report { flex: 1; display: flex; flex-direction: column; gap: 0.6rem; color: #c3cbe4; font-size: 1rem }
+/* This scrolls only if a large font has left it too little room. */
+.report { flex: 1; display: flex; flex-direction: column; gap: 0.6rem; overflow-y: auto; color: #c3cbe4; font-size: 1rem }
 .report > * { margin: 0 }
 .report .stars { font-size: 1.9rem }
 .report :where(b, .headline):not(.gold, .pink, .teal) { color: white }
@@ -171,33 +176,97 @@ h2 { color: var(--quiet); font-size: 0.78rem; letter-spacing: 0.1em; text-transf
 .help .headline { color: white }
 .help li + li { margin-top: 0.6rem }
 
-@media (max-width: 64rem) {
-  .game {
-    grid-template:
-      "top top" auto
-      "room panel" minmax(14rem, 1fr)
-      "map panel" 11.5rem
-      "close-up close-up" 11rem
-      / minmax(0, 1fr) 19.5rem;
-  }
-  .week button { flex-direction: column; height: auto; min-width: 0; padding: 0.25rem 0.5rem; font-size: 0.8rem }
+/* Buttons are 40 pixels each way, and the header's borrow that from the gaps around them. Only
+   1280 by 720, whose layout is fixed, has smaller ones. */
+@media not ((width: 1280px) and (height: 720px)) {
+  button { min-width: 2.5rem; min-height: 2.5rem }
+  .game > header { margin-block: -0.25rem }
 }
 
-@media (max-width: 46rem) {
+/* This makes room for the line with the best score. */
+@media (height < 52rem) {
+  .report:where(:has(+ .best)) { gap: 0.25rem; font-size: 0.9rem; line-height: 1.3 }
+}
+
+/* The close-up goes underneath, where it may have to be scrolled to. All the rest is the stage. */
+@media (width <= 64rem), (height < 36rem) {
   .game {
-    grid-template: "top" auto "room" auto "map" 10rem "panel" auto "close-up" 13rem / minmax(0, 1fr);
-    gap: 0.5rem;
-    padding: 0.6rem 0.5rem;
+    --stage: min(100svh, max(36rem, 50vw));
+    --gap: 0.75rem;
+    grid-template:
+      "top top" auto
+      "room panel" minmax(7rem, 1fr)
+      "map panel" minmax(min(32svh, 11.5rem), auto)
+      "close-up close-up" 11rem
+      / minmax(0, 1fr) 19.5rem;
+    gap: var(--gap);
+    min-height: calc(var(--stage) + 11rem + var(--gap));
+    padding: var(--gap);
   }
+  .game > header { margin: 0 }
+  .week button { flex-direction: column; height: auto; padding: 0.25rem 0.5rem; font-size: 0.8rem; line-height: 1.2 }
+}
+
+/* A tighter panel, which scales with its type. */
+@media (width <= 46rem), (height < 45rem) {
+  .panel { gap: 0.45em; padding: 0.8em; font-size: clamp(0.82rem, 2.35svh, 1rem) }
+  .report { gap: 0.3em; font-size: 1em; line-height: 1.3 }
+  .report h2 { font-size: 0.8em; letter-spacing: 0.05em }
+  .report .headline, .report .stars, .figures dd { font-size: 1.4em }
+  .best, .figures dt { font-size: 0.85em; line-height: 1.3 }
+  .figures { padding-top: 0.4em }
+  .controls { grid-template-rows: 3.6em 2.5rem; gap: 0.5em }
+  .controls button { padding-inline: 0.25rem }
+  .big { font-size: 1.25em }
+}
+
+/* A short screen's header is one tight row, and so is a small phone's. */
+@media (height < 36rem), (width <= 46rem) and (height < 48rem) {
+  .game > header { flex-wrap: nowrap; gap: 2px }
+  h1 { flex: 1 1 0; min-width: min-content; font-size: clamp(0.65rem, 4vw - 1rem, 1.2rem); line-height: 1.15 }
+  h1 em { display: inline-block; padding-top: 0; border-width: 1px 1px 0 0 }
+  .week { gap: 2px }
+  .week button { padding: 0; font-size: 0.75rem }
+  figcaption { padding: 0.1rem 0.6rem; font-size: 0.72rem; line-height: 1.4 }
+  figcaption h2 { font-size: 1em }
+}
+
+/* Sideways, the panel has the screen's whole height. */
+@media (height < 36rem) and (width >= 40rem) {
+  .game {
+    --gap: 0.25rem;
+    grid-template-areas: "top panel" "room panel" "map panel" "close-up close-up";
+    grid-template-columns: minmax(0, 1fr) min(44%, 19.5rem);
+  }
+  .panel { font-size: clamp(0.82rem, min(4svh, 2.1vw), 1rem) }
+}
+
+/* Upright, it's one column, and the room takes the height that's left. */
+@media (width < 40rem), (width <= 46rem) and (height >= 36rem) {
+  .game {
+    --stage: min(100svh, 52vw + 35.5rem);
+    --gap: 0.25rem;
+    grid-template:
+      "top" auto
+      "room" minmax(7rem, 1fr)
+      "map" minmax(min(20svh, 10rem), auto)
+      "panel" clamp(14rem, 36svh, 17.5rem)
+      "close-up" 11rem
+      / minmax(0, 1fr);
+  }
+  .panel { gap: 0.3em; padding: 0.5em 0.7em; font-size: clamp(0.8rem, min(2svh, 3.7vw), 0.95rem) }
+  .report { flex-flow: row wrap; align-content: start; align-items: center; gap: 0.15em 0.6em }
+  .report > :not(.headline, .stars) { width: 100% }
+  .report .headline, .report .stars, .figures dd { font-size: 1.25em }
+  .figures { display: flex; justify-content: space-between; padding-top: 0.2em }
+  .figures > div { display: flex; align-items: baseline; gap: 0.4em }
+  .controls { order: -1; grid-template-rows: 3.4em 2.5rem }
+  .controls:has(> :only-child) { grid-template-rows: 3.4em; margin-bottom: 0.5em }
+}
+
+/* A tall phone has room for the days in a row of their own. */
+@media (width <= 46rem) and (height >= 48rem) {
+  .game { --gap: 0.5rem }
   h1 { font-size: 1.2rem }
   .week { order: 1; width: 100% }
-  .room { aspect-ratio: 960 / 500 }
-  .panel { gap: 0.5rem; padding: 0.75rem }
-  .report { flex: 1 0 7.6rem; gap: 0.25rem; font-size: 0.9rem }
-  .report .stars { font-size: 1.3rem }
-  .headline { font-size: 1.15rem }
-  .figures { padding-top: 0.4rem }
-  .figures dd { font-size: 1.2rem }
-  .controls { order: -1; grid-template-rows: 3.4rem 2.5rem }
-  .controls:has(> :only-child) { grid-template-rows: 3.4rem; margin-bottom: 0.5rem }
 }

@@ -11,7 +11,7 @@ const common_screens: List<(Int, Int)> = [
 // Each pair of a width and a height that's at the least, or on either side of a change of layout.
 fn borderline_screens() -> List<(Int, Int)> {
   widths = [360, 639, 640, 736, 737, 1024, 1025, 1920]
-  heights = [330, 400, 550, 575, 576, 719, 720, 767, 768, 1100]
+  heights = [330, 400, 550, 575, 576, 719, 720, 767, 768, 831, 832]
   screens = widths.flat_map(width => heights.map(height => (width, height)))
   screens.filter(((width, height)) => width >= 640 or height >= 550)
 }
@@ -102,7 +102,7 @@ test "a win and then a loss fit the screen throughout, and the big button stays 
   expect report(tab)[0] == "No corner, no points" and check_on(tab, screens) == places
 }
 
-test "at 1280 by 720, the room, the panel, the big button and the figures keep their places" {
+test "at 1280 by 720, the header, the pictures, the panel and the big button keep their places" {
   set_time_limit(120s)
   tab = open_game()
   tab.resize(1280, 720)
