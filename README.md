@@ -39,7 +39,7 @@ Decided here, where the brief is silent:
 - In the half second after Start or Resume, a click or a touch on the big button counts only if it outlasts that time, so a double click is free. Keys work at once.
 - For a second after a round ends, Space and the result's buttons do nothing, so that a late press can't dismiss it.
 - Pausing, opening the rules or leaving the tab locks the width and stops the clock. The room says "Paused", below the screensaver. F does nothing during a pause, and the round resumes at the speed that it had.
-- On any screen of at least 360 by 550 upright, or 640 by 330 sideways, the room, the map, the forecast, the figures and the buttons are all in view at once, and so are the lobby's words and the result. Only the close-up may have to be scrolled to. Nothing overlaps or scrolls sideways, and the big button stays put.
+- On any screen of at least 360 by 550 upright, or 640 by 330 sideways, the room, the map, the forecast, the figures and the buttons are all in view at once, and so are the lobby's words and the result. Only the close-up may have to be scrolled to, and Start and Resume scroll back from it. Nothing overlaps or scrolls sideways, and the big button stays put.
 - Buttons are at least 40 pixels each way. The exception is 1280 by 720, whose layout is kept as it was, with 32 pixels for the days, Mute and the rules.
 
 ## Questions for the owner

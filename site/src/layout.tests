@@ -117,3 +117,33 @@ test "at 1280 by 720, the header, the pictures, the panel and the big button kee
       "952 514 312 194",
     ]
 }
+
+test "the close-up can be scrolled to, and Start and Resume bring the round back into view" {
+  set_time_limit(240s)
+  (width, height) = each((360, 550), (640, 330))
+  screen = BoundingBox { x: 0, y: 0, width: F64(width), height: F64(height) }
+  tab = open_game()
+  tab.resize(width, height)
+  for key in ["space", "p"] {
+    tab.scroll_by(css("#map"), 0, 1000)
+    expect is_inside(tab.bounding_box(css(".close-up")), screen)
+    tab.press(key)
+    expect tab.is_visible("Hold to narrow") and faults_at(tab, width, height).is_empty()
+    tab.press("p")
+  }
+}
+
+test "the rules can be read to their end on a short screen" {
+  set_time_limit(120s)
+  (width, height) = each((360, 550), (640, 330))
+  screen = BoundingBox { x: 0, y: 0, width: F64(width), height: F64(height) }
+  tab = open_game()
+  tab.resize(width, height)
+  tab.click("How to play")
+  wait(500ms)
+  expect is_inside(tab.bounding_box(css(".help .headline")), screen)
+  tab.scroll_by(css(".help .headline"), 0, 1000)
+  expect is_inside(tab.bounding_box("Got it"), screen)
+  tab.click("Got it")
+  expect faults_at(tab, width, height).is_empty()
+}

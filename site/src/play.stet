@@ -106,6 +106,13 @@ task pause_when_away {
   }
 }
 
+// A player who has scrolled down to the close-up mustn't be left to play without the room.
+task show_the_round {
+  run while @current.phase == :running and not @is_paused
+
+  Window.scroll("html", 0, 0)
+}
+
 task keep_time {
   var last_frame = await Window.next_frame()
   loop {
