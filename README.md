@@ -24,31 +24,26 @@ From the [brief](SPEC.md):
 - There are three adjustments.
 - Each near miss draws more watchers, but only a corner before the meeting ends pays.
 
-Decided here, where the brief is silent:
+Where the brief is silent:
 
 - The first corner ends the round, even during a hold. One on the meeting's very last step is in time.
 - A corner pays the watchers times the step that it came on. It earns one star, two in the meeting's last quarter, or three in its last tenth.
-- A near miss is hitting one wall with the other 1 to 4 steps ahead. It draws 4, 3, 2 or 1 watchers.
+- A near miss is hitting one wall with the other 1 to 4 steps ahead. It draws 4, 3, 2 or 1 watchers. It's judged once, by the width that its step began with.
+- When a notch and a near miss share a step, only the notch sounds.
 - The edge waits while the shape is in its way, so a wall can't be brought to the shape. It stops at a width of 36.
 - An adjustment is spent when the edge first moves.
 - A press that's let go before the edge has moved is a tap. It counts as a hold that's let go just after that first move, which comes within four steps. So it narrows by exactly one, for one adjustment, and brings the ring's corner. Until then the page looks as it does during a hold. A new press in that time carries on the same hold.
 - Before its first move, a tap or a hold is dropped, and is free, if the game is paused, the round ends or the browser cancels the touch. A canceled touch that was carrying on a tap drops the tap too, since they're one hold.
 - Every forecast that's shown is exact, and the width never changes after it without a new press.
-- The white ring is for the edge's very next move, by a press now or by the hold that's under way. A later press may have a different corner, and the ring moves to show it.
+- The white ring is for the edge's very next move, by a press now or by the hold that's under way. A later press may have a different corner, and the ring moves to show it. It makes no allowance for reaction time.
 - The shape bounces before the meeting starts, so each try begins somewhere else.
 - In the half second after Start or Resume, a click or a touch on the big button counts only if it outlasts that time, so a double click is free. Keys work at once.
 - For a second after a round ends, Space and the result's buttons do nothing, so that a late press can't dismiss it.
 - Pausing, opening the rules or leaving the tab locks the width and stops the clock. The room says "Paused", below the screensaver. F does nothing during a pause, and the round resumes at the speed that it had.
+- Choosing a day starts it afresh, without asking.
+- Two tabs that save in the same instant may lose one result.
 - On any screen of at least 360 by 550 upright, or 640 by 330 sideways, the room, the map, the forecast, the figures and the buttons are all in view at once, and so are the lobby's words and the result. Only the close-up may have to be scrolled to, and Start and Resume scroll back from it. Nothing overlaps or scrolls sideways, and the big button stays put.
 - Buttons are at least 40 pixels each way. The exception is 1280 by 720, whose layout is kept as it was, with 32 pixels for the days, Mute and the rules.
-
-## Questions for the owner
-
-- **Should the ring allow for reaction time?** It jumps when the shape meets the right edge. So a first press that comes a quarter of a second after a look gets a different corner 4 to 8 times in 100. The ring could fade just before it jumps.
-- **Should a near miss during a hold be judged afterward?** It's judged by the width when the first wall is hit. If the edge then moves, "Missed by 4" can really be a miss by 3.
-- **Should a near miss be heard over a notch?** When both come on one step, only the notch sounds.
-- **Should choosing a day ask first?** In the middle of a round it drops that round at once, even if it's the same day.
-- **Should each day's record be saved separately?** If two tabs save within a few milliseconds, one result is lost. A tab pauses when it loses the focus, so one player shouldn't be able to cause that.
 
 ## What's proved
 
@@ -88,7 +83,8 @@ The rest:
 The proofs stop at the page. They don't say that a key reaches the game, that a view shows the value that was worked out, or that a mark is drawn in the right place.
 
 - A whole round on each of the five days, and one with a second adjustment, against figures from a separate model: the ring, the promised points, the result and the saved best.
-- The page's other figures and words, the keys, mouse and touch, interrupted holds, taps and what drops them, late presses, double clicks, losing the focus, pausing and each key during it, fast-forward, slow motion, stalls and fitting a phone. After every event in these tests, two `tested claim`s in play.stet check that no hold goes on during a pause or a fast-forward.
+- The page's other figures and words, the keys, mouse and touch, interrupted holds, taps and what drops them, late presses, double clicks, losing the focus, pausing and each key during it, fast-forward, slow motion and stalls. After every event in these tests, two `tested claim`s in play.stet check that no hold or waiting tap goes on during a pause or a fast-forward.
+- The layout, through a win and a loss on Monday, at about eighty sizes: common ones, the smallest, and those on each side of a change of layout. That's with the fonts of the machine that runs the tests. Where a larger font leaves the panel's words too little room, they scroll.
 - Saving, including from two tabs at once, over unreadable records, and with the storage full.
 - The pictures, by reading back pixels: the map's marks, grid, star bands and deadline, the close-up's paths, the shape in its corner, the clock, and the watchers at the table and in the corridor.
 - That the map's geometry leaves out no corner, on its line or beside it.
