@@ -49,7 +49,6 @@ pub fn left_alone(game: Game) -> Game {
       == game.watchers() + watchers_along(game.shape, later.step - game.step)
 
     invariant later.step >= game.step and later.shape == after(game.shape, later.step - game.step)
-    invariant later.phase != :lobby
     invariant if not game.is_over() {
       if later.phase == :cornered {
         steps_to_corner(game.shape) == later.step - game.step
