@@ -42,7 +42,7 @@ Where the brief is silent:
 - Pausing, opening the rules or leaving the tab locks the width and stops the clock. The room says "Paused", below the screensaver. F does nothing during a pause, and the round resumes at the speed that it had.
 - Choosing a day starts it afresh, without asking.
 - Two tabs that save in the same instant may lose one result.
-- On any screen of at least 360 by 550 upright, or 640 by 330 sideways, the room, the map, the forecast, the figures and the buttons are all in view at once, and so are the lobby's words and the result. Only the close-up may have to be scrolled to, and Start and Resume scroll back from it. Nothing overlaps or scrolls sideways, and the big button stays put.
+- On any screen of at least 360 by 550 upright, or 640 by 330 sideways, the room, the map, the forecast, the figures and the buttons are all in view at once, and so are the lobby's words and the result. Only the close-up may have to be scrolled to, and Start and Resume scroll back from it. Nothing overlaps or scrolls sideways, and the big button stays put, apart from sinking a little while it's held.
 - Buttons are at least 40 pixels each way. The exception is 1280 by 720, whose layout is kept as it was, with 32 pixels for the days, Mute and the rules.
 
 ## What's proved
