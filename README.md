@@ -2,9 +2,9 @@
 
 Everyone in a dull meeting is secretly watching a screensaver. Narrow its window so that the shape strikes a corner as late as possible before the meeting ends.
 
-**Hold** the big button or Space to slide the window's right edge inward. **Release** to lock the width and get a forecast, or **tap** to narrow it by one. The map under the room unfolds the bouncing path into one straight line, with later to the right. A gold diamond is a corner, a pink dot is a near miss, and a white ring is where one more nudge would put the corner. F fast-forwards, P pauses and M mutes.
+**Hold** the big button or Space to slide the window's right edge inward. **Release** to lock the width and get a forecast, or **tap** to narrow it by one. The map under the room unfolds the bouncing path into one straight line, with later to the right. A gold diamond is a corner, a gray one is a corner that's too late, a pink dot is a near miss, and a white ring is where one more nudge would put the corner. F fast-forwards, P pauses and M mutes.
 
-There are five meetings, each longer than the last and with a quicker edge. The browser remembers your best in each.
+There are five meetings, each booked for longer than the last and with a quicker edge. From Tuesday on they may run over, which can make a safe corner an early one. The browser remembers your best in each, however long that try ran.
 
 It's written in Stet, whose pages are experimental. It has only been tried in Chromium.
 
@@ -43,7 +43,33 @@ Where the brief is silent:
 - Choosing a day starts it afresh, without asking.
 - Two tabs that save in the same instant may lose one result.
 - On any screen of at least 360 by 550 upright, or 640 by 330 sideways, the room, the map, the forecast, the figures and the buttons are all in view at once, and so are the lobby's words and the result. Only the close-up may have to be scrolled to, and Start and Resume scroll back from it. Nothing overlaps or scrolls sideways, and the big button stays put, apart from sinking a little while it's held.
-- Buttons are at least 40 pixels each way. The exception is 1280 by 720, whose layout is kept as it was, with 32 pixels for the days, Mute and the rules.
+- Buttons are at least 40 pixels each way.
+
+Running over:
+
+| Day | Booked steps | An overrun adds | Most overruns |
+|-|-|-|-|
+| Monday | 720 | | 0 |
+| Tuesday | 960 | 240 | 1 |
+| Wednesday | 1,080 | 360 | 1 |
+| Thursday | 1,200 | 240 | 2 |
+| Friday | 1,440 | 360 | 2 |
+
+- Monday's end is final from the start. On the other days the presenter makes a call at the end of the step that leaves a sixth of the meeting's current length, unless a corner comes on that step.
+- "Let's wrap up." makes the end final. "One more thing…" is an overrun, after which there's another call, unless it was the day's last.
+- The number of overruns is the remainder when the shape's steps in this try's lobby are divided by four, capped at the day's most.
+- Steps left, the clock, the map, its star bands, the forecast and the ring go by the end as it stands, and follow an overrun on its very step.
+- Stars go by the length when the corner comes, so an overrun can lower a promised corner's stars, but never its points. A corner that was too late may come in time, and then pays as usual.
+- A call leaves the shape, the width, the watchers and the adjustments alone, and a hold or a waiting tap carries on through it. It switches Fast-forward off on its very step, and its sound replaces any other on that step.
+- The lobby says how often the day may run over, and by how many seconds. Until the end is final, the forecast adds "May run over", even during a hold, and the map reads "DUE TO END" and marks the next call.
+- The presenter, the panel and screen readers give a call for 48 steps, counting its own, or until the round ends. "Running over by 240 steps" is what that call added, and the result's "Ran 480 steps over" is the total.
+- On any day, a corner that's too late has a gray diamond: in its place if its middle is on the map, and otherwise at the right edge with an arrow. The legend explains it and the ring on every screen.
+
+These must always hold:
+
+- Until a call is made, no figure, word, mark or sound depends on which it will be.
+- The end moves only at a call, only later, and never once it's final. Three stars can be earned only after it's final.
+- If the width is left alone, a corner that was promised in time comes on its step and pays its points, whatever is called.
 
 ## What's proved
 
