@@ -176,12 +176,9 @@ h2 { color: var(--quiet); font-size: 0.78rem; letter-spacing: 0.1em; text-transf
 .help .headline { color: white }
 .help li + li { margin-top: 0.6rem }
 
-/* Buttons are 40 pixels each way, and the header's borrow that from the gaps around them. Only
-   1280 by 720, whose layout is fixed, has smaller ones. */
-@media not ((width: 1280px) and (height: 720px)) {
-  button { min-width: 2.5rem; min-height: 2.5rem }
-  .game > header { margin-block: -0.25rem }
-}
+/* Buttons are 40 pixels each way, and the header's borrow that from the gaps around them. */
+button { min-width: 2.5rem; min-height: 2.5rem }
+.game > header { margin-block: -0.25rem }
 
 /* This makes room for the line with the best score. */
 @media (height < 52rem) {

@@ -33,9 +33,6 @@ fn faults_at(tab: BrowserTab, width: Int, height: Int) -> List<Text> {
   screen = BoundingBox { x: 0, y: 0, width: F64(width), height: F64(height) }
   boxes = tab.bounding_boxes(css(parts))
   words = tab.bounding_boxes(css(".report, .report > *"))
-
-  // At this one size, the header keeps the smaller buttons that it always had.
-  buttons = if (width, height) == (1280, 720) { ".controls button" } else { "button" }
   checks = [
     ("off the screen", tab.bounding_boxes(css(essentials)).all(box => is_inside(box, screen))),
     ("words cut off", words.all(box => is_inside(box, words[0]))),
@@ -43,7 +40,7 @@ fn faults_at(tab: BrowserTab, width: Int, height: Int) -> List<Text> {
     ("too wide", not tab.overflows_horizontally(css("html, h1, button, .panel, .report"))),
     (
       "small button",
-      tab.bounding_boxes(css(buttons)).all(box => min(box.width, box.height) >= 40.0),
+      tab.bounding_boxes(css("button")).all(box => min(box.width, box.height) >= 40.0),
     ),
 
     // The map needs this much to keep its deadline, its ring's label and its stars apart.
@@ -109,7 +106,7 @@ test "at 1280 by 720, the header, the pictures, the panel and the big button kee
   boxes = tab.bounding_boxes(css("header, .room, .panel, .big, figure"))
   expect boxes.map(box => [box.x, box.y, box.width, box.height].map(n => n.to_fixed(0)).join(" "))
     == [
-      "16 12 1248 32",
+      "16 8 1248 40",
       "16 56 924 446",
       "952 56 312 446",
       "970 362 277 72",
