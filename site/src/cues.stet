@@ -1,6 +1,6 @@
 // Which sound goes with a step.
 import ./game { Game }
-import ./meeting { Stars }
+import ./meeting { Stars, stars_for_corner }
 import ./outlook { forecast_for, left_alone }
 
 // A notch's pitch tells how good the new width is, so the game can be played by ear.
@@ -25,7 +25,7 @@ pub fn cue_for(before: Game, now: Game) -> Cue? {
   if now.phase == :adjourned { return :groan }
   if now.shape.window_width() != before.shape.window_width() {
     :in_time(steps) = forecast_for(now) else return :notch(0)
-    return :notch(now.meeting.stars_for_corner(now.step + steps))
+    return :notch(stars_for_corner(now.step + steps, now.length()))
   }
 
   if now.watchers() > before.watchers() { return :gasp }

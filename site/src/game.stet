@@ -1,6 +1,6 @@
 // One meeting, from the lobby to its end.
 import ./bounce { Axis, Bounce, shape_width }
-import ./meeting { Meeting, Stars }
+import ./meeting { Meeting, Stars, stars_for_corner }
 import ./near_miss { NearMiss, gap_of, watchers_earned }
 
 pub const adjustments_allowed = 3
@@ -39,13 +39,13 @@ pub type Game {
   claim 36 <= @shape.window_width() <= @meeting.opening().window_width()
   // Nobody narrows the window for free, or pays for a window that hasn't narrowed.
   claim (@adjustments_left == 3) == (@shape.across.span == @meeting.across)
-  claim 0 <= @step <= @meeting.length
+  claim 0 <= @step <= @length()
   claim @near_misses.size <= @step and every miss in @near_misses { 1 <= miss.step <= @step }
   claim match @phase {
     :lobby => @step == 0 and @near_misses.is_empty()
-    :running => @step < @meeting.length and (@step == 0 or not @shape.is_in_corner())
+    :running => @step < @length() and (@step == 0 or not @shape.is_in_corner())
     :cornered => @step > 0 and @shape.is_in_corner()
-    :adjourned => @step == @meeting.length and not @shape.is_in_corner()
+    :adjourned => @step == @length() and not @shape.is_in_corner()
   }
 
 pub fn Game.new(meeting: Meeting) -> Game {
@@ -58,7 +58,8 @@ pub fn Game.new(meeting: Meeting) -> Game {
 pub fn Game.is_over(self) -> Bool { @phase is :cornered | :adjourned }
 pub fn Game.is_held(self) -> Bool { @edge != :locked }
 pub fn Game.is_narrowest(self) -> Bool { @shape.across.span <= narrowest_span }
-pub fn Game.steps_left(self) -> Int { @meeting.length - @step }
+pub fn Game.length(self) -> Int { @meeting.booked }
+pub fn Game.steps_left(self) -> Int { @length() - @step }
 
 // The player is the first watcher.
 pub fn Game.watchers(self) -> Int { 1 + @near_misses.sum(miss => miss.watchers_drawn()) }
@@ -72,9 +73,9 @@ pub fn Game.payoff(self) -> Int {
 
 pub fn Game.stars(self) -> Stars {
   claim (result == 0) == (@payoff() == 0)
-  claim if @phase == :cornered { result == @meeting.stars_for_corner(@step) }
+  claim if @phase == :cornered { result == stars_for_corner(@step, @length()) }
 
-  if @phase == :cornered { @meeting.stars_for_corner(@step) } else { 0 }
+  if @phase == :cornered { stars_for_corner(@step, @length()) } else { 0 }
 }
 
 pub fn Game.start(edit self) {
@@ -202,7 +203,7 @@ pub fn Game.advance(edit self) {
 
   @step += 1
   if gap_of(@shape) is some(gap) { @near_misses.push(NearMiss { step: @step, gap }) }
-  if @shape.is_in_corner() or @step == @meeting.length {
+  if @shape.is_in_corner() or @step == @length() {
     @phase = if @shape.is_in_corner() { :cornered } else { :adjourned }
     @edge = :locked
   } else if @edge is :sliding(wait) and wait > 0 {

@@ -26,7 +26,7 @@ test "closer misses draw more watchers, and each counts once" {
 test "a meeting that's left alone ends on time and pays nothing" (meeting: Meeting) {
   var game = started(meeting)
   for _ in 0..2000 { game.advance() }
-  expect game.phase == :adjourned and game.step == meeting.length and game.payoff() == 0
+  expect game.phase == :adjourned and game.step == meeting.booked and game.payoff() == 0
   expect game.stars() == 0
 }
 

@@ -3,8 +3,8 @@ import ./bounce { Axis, Bounce, Span }
 
 pub const steps_per_second = 24
 
-// `length` is in steps, and `pace` is the steps that the edge takes to slide by one.
-pub table Meeting | day: Str | title: Str        | length: Int | pace: Int | across: Span | down: Span {
+// `booked` is its length in steps, and `pace` is the steps that the edge takes to slide by one.
+pub table Meeting | day: Str | title: Str        | booked: Int | pace: Int | across: Span | down: Span {
   monday          | "Mon"    | "Quick stand-up"  | 720         | 16        | 54           | 26
   tuesday         | "Tue"    | "Budget review"   | 960         | 14        | 58           | 28
   wednesday       | "Wed"    | "Roadmap sync"    | 1080        | 12        | 69           | 33
@@ -15,7 +15,7 @@ pub table Meeting | day: Str | title: Str        | length: Int | pace: Int | acr
 pub fn Meeting.following(self) -> Meeting? {
   claim (result is none) == (self == :friday)
   claim if result is some(next) {
-    Int(next) == Int(self) + 1 and next.length > @length and next.pace < @pace
+    Int(next) == Int(self) + 1 and next.booked > @booked and next.pace < @pace
   }
 
   Meeting.all.get(Int(self) + 1)
@@ -31,23 +31,26 @@ pub fn Meeting.opening(self) -> Bounce {
 
 pub type Stars = Int where 0 <= it <= 3
 
-// The first step on which a corner earns this many stars.
-pub fn Meeting.first_step_for(self, stars: Stars) -> Int {
+// The first step on which a corner earns this many stars, in a meeting of this length.
+pub fn first_step_for(stars: Stars, length: Int) -> Int {
   match stars {
-    3 => @length * 9 / 10
-    2 => @length * 3 / 4
+    3 => length - length / 10
+    2 => length - length / 4
     else => 0
   }
 }
 
-pub fn Meeting.stars_for_corner(self, step: Int) -> Stars {
-  spec to_spare = @length - step
-  claim result >= 1
-  claim (result >= 2) == (4 * to_spare <= @length)
-  claim (result == 3) == (10 * to_spare <= @length)
+pub fn stars_for_corner(step: Int, length: Int) -> Stars {
+  require length >= 0
 
-  if step >= @first_step_for(3) { 3 } else if step >= @first_step_for(2) { 2 } else { 1 }
+  spec to_spare = length - step
+  claim result >= 1
+  claim (result >= 2) == (4 * to_spare <= length)
+  claim (result == 3) == (10 * to_spare <= length)
+
+  if step >= first_step_for(3, length) { return 3 }
+  if step >= first_step_for(2, length) { 2 } else { 1 }
 }
 
-expect [1, 539, 540, 647, 648, 720].map(step => Int(Meeting.monday.stars_for_corner(step)))
+expect [1, 539, 540, 647, 648, 720].map(step => Int(stars_for_corner(step, 720)))
   == [1, 1, 2, 2, 3, 3]

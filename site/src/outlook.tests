@@ -1,5 +1,5 @@
 import ./game { Phase, hold_until, run_until, started }
-import ./meeting { Meeting }
+import ./meeting { Meeting, stars_for_corner }
 
 fn monday_held_until(step: Int) -> Game {
   var game = started(:monday)
@@ -45,7 +45,7 @@ fn has_three_star_release(from: Game) -> Bool {
     run_until(edit game, game.step + game.meeting.pace)
     if game.is_held()
         and forecast_for(game) is :in_time(steps)
-        and game.meeting.stars_for_corner(game.step + steps) == 3 {
+        and stars_for_corner(game.step + steps, game.length()) == 3 {
       return true
     }
   }

@@ -1,6 +1,6 @@
 // The words and figures beside the room.
 import ./controls { Controls }
-import ./meeting { Stars, steps_per_second }
+import ./meeting { Stars, stars_for_corner, steps_per_second }
 import ./play
 import ./stars { StarRow }
 
@@ -35,7 +35,7 @@ view BestSoFar() {
 view Briefing() {
   <div class="report">
     <h2>
-      "{play.current.meeting.title} · {play.current.meeting.length / steps_per_second} seconds"
+      "{play.current.meeting.title} · {play.current.meeting.booked / steps_per_second} seconds"
     </h2>
     <p class="headline">"At this width, it will never hit a corner."</p>
     <p>
@@ -68,7 +68,7 @@ view Forecast() {
       match play.forecast {
         :in_time(steps) => {
           <p class="headline gold">"Corner in {in_steps(steps)}"</p>
-          <StarRow earned={play.current.meeting.stars_for_corner(play.current.step + steps)}/>
+          <StarRow earned={stars_for_corner(play.current.step + steps, play.current.length())}/>
           <p>"It lands with {in_steps(@steps_left - steps)} to spare."</p>
           <p>
             "That pays "

@@ -23,7 +23,7 @@ pub view Room() {
 fn map_in_words() -> Text {
   ending = play.ahead.ending
   if ending.phase != :cornered { return "The line meets no corner before the meeting ends." }
-  "The line meets a corner on step {ending.step} of {ending.meeting.length}."
+  "The line meets a corner on step {ending.step} of {ending.length()}."
 }
 
 pub view UnfoldedMap() {

@@ -49,7 +49,7 @@ pub spec fn held_until_it_moves(game: Game) -> Game? {
 }
 
 // The player locks the width, and does nothing for the rest of the meeting's time.
-spec fn sat_out(game: Game) -> Game { waited(locked(game), game.meeting.length - game.step) }
+spec fn sat_out(game: Game) -> Game { waited(locked(game), game.length() - game.step) }
 
 proof fn an_ending_is_final(game: Game, end: Int, steps: Int) {
   require 0 <= end <= steps and waited(game, end).is_over()

@@ -1,7 +1,7 @@
 // The unfolded map of the whole meeting. It's turned so that the shape's line lies level, which
 // makes it a timeline too: further right is later.
 import ../game { Game }
-import ../meeting { Meeting, Stars }
+import ../meeting { Stars, first_step_for }
 import ../near_miss { NearMiss }
 import ../outlook { Outlook }
 import ../unfolded { Corner, tiles_along }
@@ -21,8 +21,8 @@ const reach = 100
 
 data Layout { size: Point, line_y: F64, step_width: F64 }
 
-fn Layout.new(size: Point, meeting: Meeting) -> Layout {
-  step_width = (size.x * end_share - left_margin) / F64(meeting.length)
+fn Layout.new(size: Point, length: Int) -> Layout {
+  step_width = (size.x * end_share - left_margin) / F64(length)
   Layout { size, line_y: (size.y - ruler_height) / 2.0, step_width }
 }
 
@@ -41,12 +41,12 @@ fn Layout.place(self, corner: Corner, now: Int) -> Point {
 
 pub fn draw_map(pen: Pen, frame: Frame, outlook: Outlook) {
   game = frame.game
-  layout = Layout(pen.size, game.meeting)
+  layout = Layout(pen.size, game.length())
   here = layout.on_line(frame.step())
   pen.box(Point(0, 0), pen.size, "#0e1324")
   pen.clipped(Point(here.x, 0), pen.size, () => draw_tiles(pen, layout, game))
-  draw_deadline(pen, layout, game.meeting)
-  draw_ruler(pen, layout, game.meeting)
+  draw_deadline(pen, layout, game.length())
+  draw_ruler(pen, layout, game.length())
 
   finish = layout.on_line(F64(outlook.ending.step))
   pen.line([layout.on_line(0), Point(pen.size.x, here.y)], "#5b6790", width: 2.0, is_dotted: true)
@@ -61,7 +61,7 @@ pub fn draw_map(pen: Pen, frame: Frame, outlook: Outlook) {
 }
 
 fn draw_tiles(pen: Pen, layout: Layout, game: Game) {
-  steps = (layout.size.x / layout.step_width).to_int_clamped(0, 2 * game.meeting.length) - game.step
+  steps = (layout.size.x / layout.step_width).to_int_clamped(0, 2 * game.length()) - game.step
   tiles = tiles_along(game.shape, max(steps, 0), reach)
   pen.box(Point(0, 0), pen.size, "#182040")
   for tile in tiles {
@@ -75,8 +75,8 @@ fn draw_tiles(pen: Pen, layout: Layout, game: Game) {
   }
 }
 
-fn draw_deadline(pen: Pen, layout: Layout, meeting: Meeting) {
-  top = Point(layout.on_line(F64(meeting.length)).x, 0)
+fn draw_deadline(pen: Pen, layout: Layout, length: Int) {
+  top = Point(layout.on_line(F64(length)).x, 0)
   pen.box(top, pen.size, "{colors.night}b0")
   pen.line([top, top + Point(0, pen.size.y)], colors.text, width: 2.0)
   pen.label("MEETING ENDS", top + Point(-8, 13), 11, colors.text, align: :right)
@@ -88,11 +88,11 @@ table band_color(stars: Stars) -> Str {
   else => "#1c2033"
 }
 
-fn draw_ruler(pen: Pen, layout: Layout, meeting: Meeting) {
+fn draw_ruler(pen: Pen, layout: Layout, length: Int) {
   top = pen.size.y - ruler_height
-  var right = layout.on_line(F64(meeting.length)).x - 1.0
+  var right = layout.on_line(F64(length)).x - 1.0
   for stars in reverse 1..=3 {
-    left = layout.on_line(F64(meeting.first_step_for(stars))).x
+    left = layout.on_line(F64(first_step_for(stars, length))).x
     pen.box(Point(left, top), Point(right - left, ruler_height), band_color(stars))
     pen.faded(
       0.045 * F64(stars - 1),

@@ -1,6 +1,6 @@
 // The one person who isn't watching, and the clock over their head.
 import math { tau }
-import ../meeting { Meeting }
+import ../meeting { Meeting, first_step_for }
 import ./colors
 import ./frame { Frame }
 import ./pen { Pen, Point }
@@ -44,7 +44,7 @@ fn script(meeting: Meeting) -> List<Text> {
 fn remark(frame: Frame) -> Text {
   game = frame.game
   remarks = script(game.meeting)
-  closing = game.meeting.first_step_for(3)
+  closing = first_step_for(3, game.length())
   match game.phase {
     :lobby => "Can everyone\nsee my screen?"
     :running => if game.step < closing {
@@ -87,7 +87,7 @@ fn draw_speech(pen: Pen, words: Str) {
 // Every meeting is booked for an hour, and the colored part is what's left of it.
 pub fn draw_clock(pen: Pen, frame: Frame) {
   center = Point(100, 68)
-  passed = frame.step() / F64(frame.game.meeting.length)
+  passed = frame.step() / F64(frame.game.length())
   pen.disc(center, 47, "#0e1324")
   pen.disc(center, 42, "#dfe4f5")
   pen.wedge(center, 42, passed, 1.0, "#9fb0e3")
