@@ -23,6 +23,9 @@ pub spec fn is_clear_of_edge(shape: Bounce) -> Bool {
   shape.across.position + shape_width < shape.window_width() - 1
 }
 
+// What the presenter says when a sixth of the meeting is left.
+pub type Call = wrap_up | overrun
+
 pub type Game {
   pub readonly meeting: Meeting,
   pub readonly shape: Bounce,
@@ -31,6 +34,11 @@ pub type Game {
   pub readonly near_misses: List<NearMiss> = [],
   pub readonly edge: Edge = :locked,
   pub readonly adjustments_left: Int = adjustments_allowed,
+  pub readonly overruns: Int = 0,
+  // The latest call, and the step that it came on.
+  pub readonly latest_call: (Call, Int)? = none,
+  // The shape's steps in the lobby, less any fours. It decides the calls, so no other file sees it.
+  lobby_remainder: Int = 0,
 }
   claim 0 <= @adjustments_left <= 3
   claim if @edge is :pressed | :tapped { @adjustments_left > 0 and @shape.window_width() > 36 }
@@ -47,10 +55,16 @@ pub type Game {
     :cornered => @step > 0 and @shape.is_in_corner()
     :adjourned => @step == @length() and not @shape.is_in_corner()
   }
+  claim 0 <= @lobby_remainder < 4 and 0 <= @overruns <= @overruns_due()
+  claim if @is_end_final() { @overruns == @overruns_due() }
+  claim if @latest_call is some((_, step)) { 1 <= step <= @step } else { @overruns == 0 }
+  // No call is ever skipped, except for a corner on its own step.
+  claim if @next_call() is some(step) { @step < step or (@step == step and @phase == :cornered) }
 
 pub fn Game.new(meeting: Meeting) -> Game {
   claim result.phase == :lobby and result.adjustments_left == 3 and result.watchers() == 1
   claim result.meeting == meeting and result.shape == meeting.opening()
+  claim result.length() == meeting.booked and result.is_end_final() == (meeting == :monday)
 
   Game { meeting, shape: meeting.opening() }
 }
@@ -58,8 +72,37 @@ pub fn Game.new(meeting: Meeting) -> Game {
 pub fn Game.is_over(self) -> Bool { @phase is :cornered | :adjourned }
 pub fn Game.is_held(self) -> Bool { @edge != :locked }
 pub fn Game.is_narrowest(self) -> Bool { @shape.across.span <= narrowest_span }
-pub fn Game.length(self) -> Int { @meeting.booked }
+
+// These go by the end as it stands.
+pub fn Game.steps_over(self) -> Int { @overruns * @meeting.extra }
+pub fn Game.length(self) -> Int { @meeting.booked + @steps_over() }
 pub fn Game.steps_left(self) -> Int { @length() - @step }
+
+pub fn Game.is_end_final(self) -> Bool {
+  @overruns == @meeting.most_overruns or @latest_call is some((:wrap_up, _))
+}
+
+// The step that the next call comes on.
+pub fn Game.next_call(self) -> Int? {
+  if @is_end_final() { none } else { @length() - @length() / 6 }
+}
+
+// The call that was made on the step just taken.
+pub fn Game.fresh_call(self) -> Call? {
+  (call, step) = try @latest_call
+  if step == @step { call } else { none }
+}
+
+// How many overruns there are in all, if no corner cuts the meeting short.
+pub spec fn Game.overruns_due(self) -> Int { min(@lobby_remainder, @meeting.most_overruns) }
+
+// The same round, but with no more overruns to come. Whatever looks ahead has to start from this,
+// or it would give the next call away.
+pub fn Game.as_it_stands(self) -> Game {
+  claim identical(result, Game { ..self, lobby_remainder: @overruns })
+
+  Game { ..self, lobby_remainder: @overruns }
+}
 
 // The player is the first watcher.
 pub fn Game.watchers(self) -> Int { 1 + @near_misses.sum(miss => miss.watchers_drawn()) }
@@ -74,6 +117,7 @@ pub fn Game.payoff(self) -> Int {
 pub fn Game.stars(self) -> Stars {
   claim (result == 0) == (@payoff() == 0)
   claim if @phase == :cornered { result == stars_for_corner(@step, @length()) }
+  claim if result == 3 { @is_end_final() }
 
   if @phase == :cornered { stars_for_corner(@step, @length()) } else { 0 }
 }
@@ -194,16 +238,45 @@ pub fn Game.advance(edit self) {
       and (@edge is not :sliding(_) or old @edge is :sliding(_))
   }
 
+  // There's a call when a sixth is left, unless the end is final or a corner comes first.
+  spec is_call = old @phase == :running
+    and not old @is_end_final()
+    and 6 * (old @steps_left() - 1) == old @length()
+    and not moved.is_in_corner()
+  spec is_overrun = is_call and old @overruns < old @overruns_due()
+  claim @latest_call
+    == if is_call {
+      some((if is_overrun { :overrun } else { :wrap_up }, @step))
+    } else {
+      old @latest_call
+    }
+
+  claim @overruns == old @overruns + (if is_overrun { 1 } else { 0 })
+  claim @length() == old @length() + (if is_overrun { @meeting.extra } else { 0 })
+  claim @is_end_final()
+    == if is_overrun { @overruns == @meeting.most_overruns } else { is_call or old @is_end_final() }
+  claim @lobby_remainder == (old @lobby_remainder + (if @phase == :lobby { 1 } else { 0 })) % 4
+
+  // Nobody loses time that they were counting on, or has the end moved without being told.
+  claim if @length() != old @length() {
+    @length() > old @length() and @fresh_call() == :overrun and not old @is_end_final()
+  }
+
+  claim if old @is_end_final() { @is_end_final() }
   claim terminates
   claim never panics
 
   if @is_over() { return }
   @shape = @shape.next()
-  if @phase == :lobby { return }
+  if @phase == :lobby {
+    @lobby_remainder = (@lobby_remainder + 1) % 4
+    return
+  }
 
+  (end, next_call) = (@length(), @next_call())
   @step += 1
   if gap_of(@shape) is some(gap) { @near_misses.push(NearMiss { step: @step, gap }) }
-  if @shape.is_in_corner() or @step == @length() {
+  if @shape.is_in_corner() or @step == end {
     @phase = if @shape.is_in_corner() { :cornered } else { :adjourned }
     @edge = :locked
   } else if @edge is :sliding(wait) and wait > 0 {
@@ -212,6 +285,12 @@ pub fn Game.advance(edit self) {
     if @edge is :pressed | :tapped { @adjustments_left -= 1 }
     @shape.across = across
     @edge = if @edge == :tapped { :locked } else { :sliding(@meeting.pace - 1) }
+  }
+
+  if @phase == :running and @step == next_call {
+    call: Call = if @overruns < @lobby_remainder { :overrun } else { :wrap_up }
+    if call == :overrun { @overruns += 1 }
+    @latest_call = (call, @step)
   }
 }
 

@@ -1,5 +1,6 @@
-pub fn started(meeting: Meeting) -> Game {
+pub fn started(meeting: Meeting, lobby: Int = 0) -> Game {
   var game = Game(meeting)
+  for _ in 0..lobby { game.advance() }
   game.start()
   game
 }
@@ -119,4 +120,72 @@ test "each day has its own length and pace" {
     run_until(edit game, step)
     expect game.shape.window_width() == full_width - moves
   }
+}
+
+// The calls of a meeting that's never touched, and the step that it ends on.
+fn untouched(meeting: Meeting, lobby: Int) -> (List<(Call, Int)>, Int) {
+  var game = started(meeting, lobby: lobby), calls = List<(Call, Int)>()
+  while not game.is_over() {
+    game.advance()
+    if game.fresh_call() is some(call) { calls.push((call, game.step)) }
+  }
+
+  (calls, game.step)
+}
+
+table calls_expected(meeting: Meeting, remainder: Int) -> (List<(Call, Int)>, Int) {
+  :monday    | _ => ([], 720)
+  :tuesday   | 0 => ([(:wrap_up, 800)], 960)
+  :tuesday   | _ => ([(:overrun, 800)], 1200)
+  :wednesday | 0 => ([(:wrap_up, 900)], 1080)
+  :wednesday | _ => ([(:overrun, 900)], 1440)
+  :thursday  | 0 => ([(:wrap_up, 1000)], 1200)
+  :thursday  | 1 => ([(:overrun, 1000), (:wrap_up, 1200)], 1440)
+  :thursday  | _ => ([(:overrun, 1000), (:overrun, 1200)], 1680)
+  :friday    | 0 => ([(:wrap_up, 1200)], 1440)
+  :friday    | 1 => ([(:overrun, 1200), (:wrap_up, 1500)], 1800)
+  :friday    | _ => ([(:overrun, 1200), (:overrun, 1500)], 2160)
+}
+
+test "the steps in the lobby decide each day's calls, and when it ends" {
+  (meeting, lobby) = (each(Meeting.all), each(0..8))
+  expect untouched(meeting, lobby) == calls_expected(meeting, lobby % 4)
+}
+
+test "a hold carries on through a call, at its pace and for one adjustment" {
+  var game = started(:tuesday, lobby: 1), moves = List<Int>()
+  run_until(edit game, 780)
+  game.press()
+  while game.step < 843 {
+    width = game.shape.window_width()
+    game.advance()
+    if game.shape.window_width() != width { moves.push(game.step) }
+    if game.step == 800 { expect game.steps_left() == 400 }
+  }
+
+  game.release()
+  expect moves == [781, 795, 809, 823, 837] and game.adjustments_left == 2
+  run_until(edit game, 1200)
+  expect (game.step, game.payoff(), Int(game.stars())) == (843 + 321, 17460, 3)
+}
+
+test "a waiting tap carries on through either call" {
+  // After these lobbies, the shape is in the edge's way on step 800.
+  (lobby, call) = each((52, Call.wrap_up), (53, Call.overrun))
+  var game = started(:tuesday, lobby: lobby)
+  run_until(edit game, 799)
+  hold_until(edit game, 799)
+  run_until(edit game, 800)
+  expect game.fresh_call() == call and game.edge == :tapped
+  run_until(edit game, 803)
+  expect (game.shape.window_width(), game.adjustments_left, game.is_held()) == (69, 2, false)
+}
+
+test "a corner on a call's step ends the round first" {
+  var game = started(:tuesday, lobby: 1)
+  run_until(edit game, 384)
+  hold_until(edit game, 475)
+  run_until(edit game, 1200)
+  expect (game.shape.window_width(), game.step, game.steps_left()) == (63, 800, 160)
+  expect (game.payoff(), Int(game.stars())) == (14400, 2) and game.latest_call is none
 }

@@ -3,13 +3,15 @@ import ./bounce { Axis, Bounce, Span }
 
 pub const steps_per_second = 24
 
-// `booked` is its length in steps, and `pace` is the steps that the edge takes to slide by one.
-pub table Meeting | day: Str | title: Str        | booked: Int | pace: Int | across: Span | down: Span {
-  monday          | "Mon"    | "Quick stand-up"  | 720         | 16        | 54           | 26
-  tuesday         | "Tue"    | "Budget review"   | 960         | 14        | 58           | 28
-  wednesday       | "Wed"    | "Roadmap sync"    | 1080        | 12        | 69           | 33
-  thursday        | "Thu"    | "Safety training" | 1200        | 10        | 75           | 35
-  friday          | "Fri"    | "All hands"       | 1440        | 8         | 76           | 36
+// `booked` is its length in steps, and each overrun adds `extra` more. `pace` is the steps that the
+// edge takes to slide by one.
+pub table Meeting | day: Str | title: Str | booked: Int | extra: Int | most_overruns: Int
+    | pace: Int | across: Span | down: Span {
+  monday    | "Mon" | "Quick stand-up"  | 720  | 0   | 0 | 16 | 54 | 26
+  tuesday   | "Tue" | "Budget review"   | 960  | 240 | 1 | 14 | 58 | 28
+  wednesday | "Wed" | "Roadmap sync"    | 1080 | 360 | 1 | 12 | 69 | 33
+  thursday  | "Thu" | "Safety training" | 1200 | 240 | 2 | 10 | 75 | 35
+  friday    | "Fri" | "All hands"       | 1440 | 360 | 2 | 8  | 76 | 36
 }
 
 pub fn Meeting.following(self) -> Meeting? {

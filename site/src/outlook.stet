@@ -1,4 +1,5 @@
-// What lies ahead in a meeting. The forecast and the map both show what's worked out here.
+// What lies ahead in a meeting, by its end as it stands. The forecast and the map both show what's
+// worked out here.
 import ./forecast { no_corner_is_overlooked, steps_to_corner }
 import ./game { Game }
 import ./near_miss { watchers_along }
@@ -33,14 +34,15 @@ pub fn left_alone(game: Game) -> Game {
   // The watchers that are promised are those here now, and those that the path will earn.
   claim result.watchers() == game.watchers() + watchers_along(game.shape, result.step - game.step)
   claim result.meeting == game.meeting and result.step >= game.step and result.is_over()
+  claim result.length() == game.length()
   claim if game.phase != :lobby {
-    identical(result, waited(locked(game), result.step - game.step))
+    identical(result, waited(locked(game.as_it_stands()), result.step - game.step))
   }
 
   claim terminates
   claim never panics
 
-  var later = copy game
+  var later = game.as_it_stands()
   later.start()
   later.lock()
   while later.phase == :running {
@@ -69,7 +71,7 @@ pub fn left_alone(game: Game) -> Game {
 // The step of the meeting on which the corner would come, if the edge made one more move as soon as
 // it could. It's none if the edge can't move, or if that corner wouldn't be in time.
 pub fn corner_after_next_notch(game: Game) -> Int? {
-  spec nudged = held_until_it_moves(pressed(game))
+  spec nudged = held_until_it_moves(pressed(game.as_it_stands()))
   claim if nudged is some(narrower) and forecast_for(narrower) is :in_time(steps) {
     result == narrower.step + steps
   } else {
@@ -79,7 +81,7 @@ pub fn corner_after_next_notch(game: Game) -> Int? {
   claim terminates
   claim never panics
 
-  var later = copy game
+  var later = game.as_it_stands()
   later.press()
   while later.is_held() and not later.is_narrowest() {
     decreases later.steps_left()

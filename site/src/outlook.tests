@@ -93,3 +93,22 @@ test "however long the lobby lasts, the forecast is never and there's no ring" {
     if lobby.shape == lobby.meeting.opening() { break }
   }
 }
+
+test "the ring and the map don't give a call away, and follow an overrun on its very step" {
+  // These lobbies leave the shape in the same place. The first wraps up, and the second runs over.
+  var twins = [0, 1050].map(lobby => started(:thursday, lobby: lobby))
+  for edit game in twins {
+    run_until(edit game, 24)
+    hold_until(edit game, 160)
+    run_until(edit game, 912)
+    game.press()
+    run_until(edit game, 999)
+  }
+
+  // The hold's next move comes after the call, on step 1,003, and brings a corner on step 1,284.
+  expect Outlook(twins[0]) == Outlook(twins[1])
+  expect (Outlook(twins[1]).next_notch, Outlook(twins[1]).ending.step) == (none, 1200)
+  for edit game in twins { game.advance() }
+  expect twins.map(corner_after_next_notch) == [none, some(1284)]
+  expect twins.map(game => left_alone(game).step) == [1200, 1440]
+}

@@ -84,7 +84,7 @@ fn draw_speech(pen: Pen, words: Str) {
   }
 }
 
-// Every meeting is booked for an hour, and the colored part is what's left of it.
+// Every meeting takes an hour by this clock, and the colored part is what's left as it stands.
 pub fn draw_clock(pen: Pen, frame: Frame) {
   center = Point(100, 68)
   passed = frame.step() / F64(frame.game.length())
