@@ -148,6 +148,12 @@ fn take_step() {
   @current.advance()
   if cue_for(before, @current) is some(cue) { sound.make(cue) }
   @fraction = if @current.is_over() { 0.0 } else { @fraction - 1.0 }
+  if @is_hurrying and @current.fresh_call() is not none {
+    // The rest of this frame's steps were hurried too, so they're dropped.
+    @is_hurrying = false
+    @fraction = 0.0
+  }
+
   if @current.phase == :cornered { save_result(@current) }
 }
 

@@ -1,5 +1,5 @@
 // What the page tests do as a player would.
-import test_tabs { BrowserTab, css, open_tab, wait }
+import test_tabs { BrowserTab, becomes_true, css, open_tab, wait }
 
 // At this rate no frame takes two steps, so a test can stop on any step that it likes.
 const careful_rate = 25
@@ -18,11 +18,20 @@ pub fn start_monday() -> BrowserTab {
   tab
 }
 
-pub fn start_on(day: Str) -> BrowserTab {
+pub fn start_on(day: Str, lobby: Int = 0) -> BrowserTab {
   tab = open_game()
   tab.click(css("#{day}"))
+  linger(tab, lobby)
   tab.click("Start the meeting")
   tab
+}
+
+// Lets the shape take this many steps in a lobby that has just been entered.
+pub fn linger(tab: BrowserTab, steps: Int) {
+  tab.set_frame_rate(10)
+  wait(1s * (steps / 24))
+  tab.set_frame_rate(careful_rate)
+  if steps % 24 > 0 { wait(40ms * (steps % 24 + 1)) }
 }
 
 pub fn figure(tab: BrowserTab, id: Str) -> Int {
@@ -40,6 +49,14 @@ pub fn wait_until_left(tab: BrowserTab, steps: Int) {
   }
 
   expect figure(tab, "steps-left") == steps
+}
+
+// Fast-forwards in the longest frames there are, and stops on the one that switches that off.
+pub fn hurry_to_call(tab: BrowserTab) {
+  tab.set_frame_rate(10)
+  tab.press("f")
+  expect becomes_true(20s, () => tab.attribute("Fast-forward", "aria-pressed") == "false")
+  tab.set_frame_rate(careful_rate)
 }
 
 pub fn hold_until_left(tab: BrowserTab, steps: Int) {

@@ -20,6 +20,8 @@ fn notes_for(cue: Cue) -> List<Note> {
     :notch(0) => [Note { pitch: 0, length: 0.04 }]
     :notch(stars) => [Note { pitch: 3.0 + 7.0 * F64(stars), length: 0.1 * F64(stars) }]
     :gasp => [-5.0, -1.0, 2.0].map(pitch => Note { pitch, bend: 5, length: 0.8, volume: 0.07 })
+    :call(:wrap_up) => chime([19.0, 12.0])
+    :call(:overrun) => chime([5.0, 8.0, 11.0])
     :groan => [-5.0, -10.0].map(pitch => Note { pitch, bend: -7, length: 1.4 })
     :fanfare => [0.0, 4.0, 7.0, 12.0, 16.0, 19.0, 24.0].map(pitch => Note {
       pitch,
@@ -27,6 +29,10 @@ fn notes_for(cue: Cue) -> List<Note> {
       length: 1.6,
     })
   }
+}
+
+fn chime(pitches: [F64]) -> List<Note> {
+  List.filled_by(pitches.size, i => Note { pitch: pitches[i], delay: 0.18 * F64(i), length: 0.7 })
 }
 
 // Some browsers allow sound only if it's set up during a click or a key press, and they may suspend

@@ -1,5 +1,5 @@
 import test_tabs
-import ./player { hold_until_left, start_monday, wait_until_left }
+import ./player { hold_until_left, hurry_to_call, start_monday, start_on, wait_until_left }
 
 type Ear {}
 
@@ -23,6 +23,15 @@ test "the page sounds a notch and each bounce, except while it's muted"
   tab.press("m")
   wait_until_left(tab, 678)
   expect pitches_heard() == [10.0, -10.0, -10.0]
+}
+
+test "each kind of call has its own tune" with test_tabs, Speaker = Ear {} {
+  set_time_limit(120s)
+  lobby = each(0, 1)
+  tune: List<F64> = if lobby == 0 { [19.0, 12.0] } else { [5.0, 8.0, 11.0] }
+  hurry_to_call(start_on("tuesday", lobby: lobby))
+  heard = pitches_heard()
+  expect heard[heard.size - tune.size..] == tune
 }
 
 test "a better width has a higher notch" {
