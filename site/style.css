@@ -7,6 +7,7 @@
   --corner: #ffd166;
   --near-miss: #ff7d9c;
   --path: #5eead4;
+  --call: #c4b0ff;
   --night: #0b0f1d;
   --surface: #141a2e;
   --line: #2a3352;
@@ -109,6 +110,7 @@ figcaption h2 { margin: 0 auto 0 0 }
 .gold { color: var(--corner) }
 .pink { color: var(--near-miss) }
 .teal { color: var(--path) }
+.violet { color: var(--call) }
 
 .stars { color: #3a4568; letter-spacing: 0.08em; line-height: 1 }
 .stars .earned { color: var(--corner) }
@@ -133,6 +135,11 @@ figcaption h2 { margin: 0 auto 0 0 }
 .headline { font-size: 1.6rem; font-weight: 700; line-height: 1.15; letter-spacing: -0.02em }
 
 h2 { color: var(--quiet); font-size: 0.78rem; letter-spacing: 0.1em; text-transform: uppercase }
+
+.topline { display: flex; flex-wrap: wrap; justify-content: space-between; align-items: baseline; column-gap: 0.5em }
+.topline h2 { margin: 0 }
+.report .call { padding-inline: 0.4em; border-radius: 0.3em; background: var(--call); color: var(--night); letter-spacing: 0; text-transform: none }
+.overtime { color: var(--call); font-size: 0.85em; line-height: 1.2 }
 
 .best { margin: 0; color: var(--quiet); font-size: 0.85rem }
 

@@ -5,6 +5,7 @@ import ./near_miss { NearMiss, gap_of, watchers_earned }
 
 pub const adjustments_allowed = 3
 pub const narrowest_span = 24
+const announcement_steps = 48
 
 // In the lobby the shape is already bouncing, but the meeting's clock hasn't started.
 pub type Phase = lobby | running | cornered | adjourned
@@ -91,6 +92,18 @@ pub fn Game.next_call(self) -> Int? {
 pub fn Game.fresh_call(self) -> Call? {
   (call, step) = try @latest_call
   if step == @step { call } else { none }
+}
+
+// The call that's still being announced.
+pub fn Game.recent_call(self) -> Call? {
+  claim if @latest_call is some((call, step)) and @phase == :running and @step < step + 48 {
+    result == call
+  } else {
+    result is none
+  }
+
+  (call, step) = try @latest_call
+  if @step - step < announcement_steps and not @is_over() { call } else { none }
 }
 
 // How many overruns there are in all, if no corner cuts the meeting short.

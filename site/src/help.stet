@@ -38,6 +38,12 @@ pub view Help() {
         " is both walls on the same step, and the first one ends the round. "
         "It pays the watchers times the steps waited. It earns two stars in the meeting's last quarter, and three in its last tenth."
       </li>
+      <li>
+        <b class="violet">"A call"</b>
+        " comes when a sixth of the meeting is left, on every day but Monday. “Let's wrap up” makes the end final. "
+        "“One more thing…” adds time, and on Thursday and Friday the first of those brings a second call. "
+        "Running over can cost a promised corner stars, but never points, and a gray corner that was too late may come in time."
+      </li>
     </ul>
     <shortcuts.Sheet commands={controls.commands}/>
     <button class="primary" on.click={@is_open = false}>"Got it"</button>

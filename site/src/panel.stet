@@ -1,6 +1,6 @@
 // The words and figures beside the room.
 import ./controls { Controls }
-import ./meeting { Stars, stars_for_corner, steps_per_second }
+import ./meeting { Meeting, Stars, stars_for_corner, steps_per_second }
 import ./play
 import ./stars { StarRow }
 
@@ -12,6 +12,7 @@ pub view Panel() {
       :cornered => <Triumph/>
       :adjourned => <Letdown/>
     }
+    <p id="announcement" class="sr-only" role="status">{announcement() else ""}</p>
     <BestSoFar/>
     <dl class="figures">
       <div>
@@ -24,11 +25,28 @@ pub view Panel() {
   </section>
 }
 
+fn announcement() -> Text? {
+  match try play.current.recent_call() {
+    :wrap_up => "Wrapping up"
+    :overrun => "Running over by {in_steps(play.current.meeting.extra)}"
+  }
+}
+
 view BestSoFar() {
   live points = play.bests.best(play.current.meeting).points
 
   if @points > 0 {
     <p class="best">"Your best here: {@points.with_commas()} points"</p>
+  }
+}
+
+fn overruns_in_words(meeting: Meeting) -> Text {
+  seconds = meeting.extra / steps_per_second
+  match meeting.most_overruns {
+    0 => "This one never runs over."
+    1 => "May run over once, by {seconds} seconds."
+    2 => "May run over twice, by {seconds} seconds each."
+    else => panic("no meeting runs over more than twice")
   }
 }
 
@@ -43,6 +61,7 @@ view Briefing() {
       " when the map shows a " <b class="gold">"gold corner"</b>
       " just before the meeting ends."
     </p>
+    <p class="overtime">{overruns_in_words(play.current.meeting)}</p>
   </div>
 }
 
@@ -54,7 +73,11 @@ view Forecast() {
   live steps_left = play.current.steps_left()
 
   <div class="report">
-    <h2>"Forecast"</h2>
+    // A call borrows the heading's place, so that the forecast is neither covered nor moved.
+    <div class="topline">
+      if announcement() is some(words) { <h2 class="call">{words}</h2> } else { <h2>"Forecast"</h2> }
+      if not play.current.is_end_final() { <span class="overtime">"May run over"</span> }
+    </div>
     if play.current.is_held() {
       <p class="headline teal">"Width {play.current.shape.window_width()}"</p>
       <p>
@@ -109,6 +132,7 @@ view Triumph() {
       "{@game.watchers().with_noun("watcher")} × {in_steps(@game.step)} of waiting, "
       "with {in_steps(@game.steps_left())} to spare."
     </p>
+    <TimeOver/>
   </div>
 }
 
@@ -123,5 +147,12 @@ view Letdown() {
         "At that width it was never going to happen. This could have been an email."
       }
     </p>
+    <TimeOver/>
   </div>
+}
+
+view TimeOver() {
+  if play.current.overruns > 0 {
+    <p class="overtime">"Ran {in_steps(play.current.steps_over())} over"</p>
+  }
 }

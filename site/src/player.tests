@@ -98,3 +98,11 @@ pub fn tap_with_left(tab: BrowserTab, steps: Int, hand: Hand = :space) {
   lift(tab, hand)
   expect figure(tab, "steps-left") == steps
 }
+
+pub fn sit_out(tab: BrowserTab) {
+  tab.set_frame_rate(10)
+  tab.press("f")
+  for _ in 0..20 {
+    if not tab.is_visible("Try again") or tab.is_disabled("Try again") { wait(1s) }
+  }
+}

@@ -3,7 +3,7 @@
 import math { tau }
 import test_tabs { BrowserTab, TestColor, css, wait }
 import ./pixels { gold, in_room, on_map, pink, time_gone, time_left }
-import ./player { figure, hold_until_left, report, start_on, wait_until_left }
+import ./player { figure, hold_until_left, report, sit_out, start_on, wait_until_left }
 
 with test_tabs
 
@@ -41,14 +41,6 @@ table travel(round: Round) -> (Int, Int) {
   :wednesday => (64, 33)
   :thursday  => (73, 35)
   :friday    => (65, 36)
-}
-
-fn sit_out(tab: BrowserTab) {
-  tab.set_frame_rate(10)
-  tab.press("f")
-  for _ in 0..20 {
-    if not tab.is_visible("Try again") or tab.is_disabled("Try again") { wait(1s) }
-  }
 }
 
 // A wide window shows the pictures large, but is too slow to play a whole round in.

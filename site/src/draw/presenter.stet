@@ -43,6 +43,13 @@ fn script(meeting: Meeting) -> List<Text> {
 
 fn remark(frame: Frame) -> Text {
   game = frame.game
+  if game.recent_call() is some(call) {
+    return match call {
+      :wrap_up => "Let's wrap up."
+      :overrun => "One more thing…"
+    }
+  }
+
   remarks = script(game.meeting)
   closing = first_step_for(3, game.length())
   match game.phase {
@@ -79,9 +86,9 @@ pub fn draw_presenter(pen: Pen, frame: Frame) {
 fn draw_speech(pen: Pen, words: Str) {
   pen.box(Point(14, 136), Point(172, 58), "#dfe4f5", radius: 12.0)
   pen.polygon([Point(72, 192), Point(94, 192), Point(92, 210)], "#dfe4f5")
-  for i, line in words.lines() {
-    pen.label(line, Point(100, 156.0 + F64(i) * 19.0), 15, "#232a45")
-  }
+  lines = words.lines()
+  top = 175.0 - 9.5 * F64(lines.size)
+  for i, line in lines { pen.label(line, Point(100, top + F64(i) * 19.0), 15, "#232a45") }
 }
 
 // Every meeting takes an hour by this clock, and the colored part is what's left as it stands.
