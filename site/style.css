@@ -8,6 +8,7 @@
   --near-miss: #ff7d9c;
   --path: #5eead4;
   --call: #c4b0ff;
+  --too-late: #a3a7b0;
   --night: #0b0f1d;
   --surface: #141a2e;
   --line: #2a3352;
@@ -111,6 +112,7 @@ figcaption h2 { margin: 0 auto 0 0 }
 .pink { color: var(--near-miss) }
 .teal { color: var(--path) }
 .violet { color: var(--call) }
+.gray { color: var(--too-late) }
 
 .stars { color: #3a4568; letter-spacing: 0.08em; line-height: 1 }
 .stars .earned { color: var(--corner) }

@@ -46,6 +46,34 @@ PROOFREADER = """
 }
 """
 
+# `record(count)` runs frames of exactly a step and a half. For each, it gives the words that were
+# painted, and a digest of the whole page, every stroke of its canvases and every note.
+RECORDER = """
+{
+  let strokes = [], words = []
+  for (const type of [CanvasRenderingContext2D, AudioParam]) {
+    for (const [name, { value, set }] of Object.entries(Object.getOwnPropertyDescriptors(type.prototype))) {
+      if (name == 'constructor' || name == 'createRadialGradient') continue
+      const note = (...args) => {
+        strokes.push(name, type == AudioParam ? args[0] : args)  // A note's time is the real one.
+        if (name == 'fillText') words.push(args[0])
+      }
+      if (value || set) Object.defineProperty(type.prototype, name, set ? { set: note } : { value: note })
+    }
+  }
+  window.record = async count => {
+    const frames = []
+    while (frames.length < count) {
+      strokes = [], words = []
+      await run_frames(1, 62.5)
+      const all = new TextEncoder().encode(document.body.innerHTML + strokes)
+      frames.push({ words, digest: new Uint8Array(await crypto.subtle.digest('SHA-1', all)).join() })
+    }
+    return frames
+  }
+}
+"""
+
 
 def losing_the_focus_locks_the_width_and_pauses():
     with open_page() as page:
@@ -118,13 +146,56 @@ def every_word_lands_inside_its_canvas():
             page.start(day)
             page.play(1.4 if day == "monday" else 1.6)
             page.key_down(" ")
-            for _ in range(31):
+            for _ in range(46):
                 page.play(2)
                 if page.run("document.querySelector('#hold') == null"):
                     break
-        assert {"next width", "MEETING ENDS", "CORNER!", "+4 watching"} <= set(page.run("[...painted]"))
+        expected = {"next width", "MEETING ENDS", "DUE TO END", "NEXT CALL", "CORNER!", "+4 watching"}
+        assert expected <= set(page.run("[...painted]"))
         cut_off = page.run("[...cut_off]")
         assert cut_off == [], cut_off
+
+
+def thursday_on_film(lobby):
+    """The frames up to step 1,260, with a hold from 24 to 160 and one from 912 through the call."""
+    with open_page(RECORDER) as page:
+        calm = {"name": "prefers-reduced-motion", "value": "reduce"}  # Nobody sways to their own time.
+        page.call("Emulation.setEmulatedMedia", features=[calm])
+        page.play(0.1)
+        page.run("document.querySelector('#thursday').click()")
+        page.run(f"run_frames({lobby} / 1.5, 62.5)")
+        page.wait_for("document.activeElement.id == 'start'")
+        page.press(" ")
+        page.wait_for_button("Hold to narrow")
+        frames = page.run("record(16)")
+        for change, count in [(page.key_down, 91), (page.key_up, 501), (page.key_down, 59), (page.key_up, 173)]:
+            change(" ")
+            frames += page.run(f"record({count})")
+        return frames
+
+
+def steps_showing(frames, words):
+    steps = [(i + 1) * 3 // 2 for i, frame in enumerate(frames) if words in frame["words"]]
+    return steps and (steps[0], steps[-1], len(steps))
+
+
+def nothing_gives_a_call_away_and_then_the_pictures_say_it():
+    # These lobbies leave the shape in the same place. The first wraps up, and the second runs over twice.
+    wrapping, running_over = thursday_on_film(0), thursday_on_film(1050)
+    alike = [a == b for a, b in zip(wrapping, running_over)]
+    assert alike.index(False) == 666, alike.index(False)  # That frame has step 1,000.
+    for frames, words, expected in [
+        (wrapping, "Let's wrap up.", (1000, 1047, 32)),
+        (wrapping, "One more thing…", []),
+        (wrapping, "DUE TO END", (1, 999, 666)),
+        (wrapping, "NEXT CALL", (1, 999, 666)),
+        (wrapping, "MEETING ENDS", (1000, 1260, 174)),
+        (running_over, "Let's wrap up.", []),
+        (running_over, "One more thing…", (1000, 1246, 64)),
+        (running_over, "DUE TO END", (1, 1198, 799)),
+        (running_over, "MEETING ENDS", (1200, 1260, 41)),
+    ]:
+        assert steps_showing(frames, words) == expected, (words, steps_showing(frames, words))
 
 
 for check in [
@@ -134,6 +205,7 @@ for check in [
     sound_comes_back_after_the_browser_suspends_it,
     the_game_plays_where_sound_is_missing_or_refused,
     every_word_lands_inside_its_canvas,
+    nothing_gives_a_call_away_and_then_the_pictures_say_it,
 ]:
     print(check.__name__, flush=True)
     check()

@@ -21,11 +21,11 @@ FRAMES_ON_DEMAND = """
   let now = 0, last_id = 0
   window.requestAnimationFrame = callback => { waiting.set(++last_id, callback); return last_id }
   window.cancelAnimationFrame = id => waiting.delete(id)
-  window.run_frames = async count => {
+  window.run_frames = async (count, ms = 100) => {
     for (let frame = 0; frame < count; frame++) {
       const due = [...waiting.values()]
       waiting.clear()
-      now += 100
+      now += ms
       for (const callback of due) callback(now)
       await scheduler.postTask(() => {})
     }
@@ -80,9 +80,12 @@ class Page:
     def key_down(self, key):
         self.call("Input.dispatchKeyEvent", type="keyDown", key=key, text=key)
 
+    def key_up(self, key):
+        self.call("Input.dispatchKeyEvent", type="keyUp", key=key)
+
     def press(self, key):
         self.key_down(key)
-        self.call("Input.dispatchKeyEvent", type="keyUp", key=key)
+        self.key_up(key)
 
     def start(self, day):
         self.run(f"document.querySelector('#{day}').click()")

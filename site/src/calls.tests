@@ -1,7 +1,9 @@
 // Meetings that may run over, as the player sees them.
 import test_tabs { BrowserTab, css, wait }
+import ./pixels { gold, gray, on_clock, on_map, stars_under, time_gone, time_left, violet }
 import ./player {
-  figure, hold_until_left, hurry_to_call, open_game, report, sit_out, start_on, wait_until_left,
+  figure, hold_until_left, hurry_to_call, hurry_until_left, open_game, report, sit_out, start_on,
+  wait_until_left,
 }
 
 with test_tabs
@@ -9,15 +11,6 @@ with test_tabs
 fn topline(tab: BrowserTab) -> List<Text> { tab.texts(css(".topline > *")) }
 fn announced(tab: BrowserTab) -> Text { tab.texts(css(".panel [role=status]")).join("") }
 fn stars(tab: BrowserTab) -> Int { tab.count(css(".report .earned")) }
-
-// Fast-forwards to a little before the step with this many left, and then walks the rest.
-fn hurry_until_left(tab: BrowserTab, steps: Int) {
-  tab.set_frame_rate(10)
-  tab.press("f")
-  wait(100ms * ((figure(tab, "steps-left") - steps) / 12 - 1))
-  tab.press("f")
-  wait_until_left(tab, steps)
-}
 
 // This leaves a width of 68, whose corner comes on step 1,012.
 fn settled_wednesday(lobby: Int) -> BrowserTab {
@@ -151,4 +144,67 @@ test "Monday's end is final from the start" {
   expect topline(tab) == ["Forecast"]
   hurry_until_left(tab, 110)
   expect topline(tab) == ["Forecast"]
+}
+
+// This leaves a width of 73, whose corner comes on step 1,529.
+fn gamble_on_thursday(lobby: Int) -> BrowserTab {
+  tab = start_on("thursday", lobby: lobby)
+  wait_until_left(tab, 1200 - 24)
+  hold_until_left(tab, 1200 - 160)
+  hurry_until_left(tab, 201)
+  expect report(tab) == ["Corner in 530 steps", "Too late. That's 329 steps after everyone leaves."]
+  expect topline(tab) == ["Forecast", "May run over"]
+  expect late_mark(tab) == "◆>" and marks_call(tab, 1000, 1200)
+  tab
+}
+
+// What's at the right edge of a phone's map.
+fn late_mark(tab: BrowserTab) -> Text {
+  box = tab.bounding_box(css("#map"))
+  (x, y) = (box.width, (box.height - 24.0) / 2.0)
+  has_diamond = tab.color_at(css("#map"), x - 14.0, y - 4.0) == gray
+  has_arrow = tab.color_at(css("#map"), x - 5.0, y - 4.0).r > 120
+  (if has_diamond { "◆" } else { "" }) + (if has_arrow { ">" } else { "" })
+}
+
+fn marks_call(tab: BrowserTab, step: Int, length: Int) -> Bool {
+  on_map(tab, step, length, above: -25.0) == violet
+}
+
+test "a corner that's too late stays gray if the meeting wraps up, and pays nothing" {
+  set_time_limit(240s)
+  tab = gamble_on_thursday(0)
+  hurry_to_call(tab)
+  expect figure(tab, "steps-left") == 200 and not marks_call(tab, 1000, 1200)
+  sit_out(tab)
+  expect report(tab) == ["No corner, no points", "It hit 329 steps later, in an empty room."]
+  expect late_mark(tab) == "◆>"
+}
+
+test "the map and the clock follow each overrun, until a gray corner turns gold and pays" {
+  set_time_limit(240s)
+  tab = gamble_on_thursday(1050)
+  expect on_clock(tab, 0.78) == time_gone and stars_under(tab, 1100, 1200) == 3
+  hurry_to_call(tab)
+  expect figure(tab, "steps-left") == 440
+  expect report(tab)[1] == "Too late. That's 89 steps after everyone leaves."
+  expect tab.name_of(css("#map")).ends_with("It meets one too late, on step 1529.")
+  expect on_map(tab, 1529, 1440, above: 4.0) == gray and not late_mark(tab).contains("◆")
+  expect marks_call(tab, 1200, 1440)
+  expect [1070, 1090, 1285, 1305].map(step => stars_under(tab, step, 1440)) == [1, 2, 2, 3]
+  expect on_clock(tab, 0.66) == time_gone and on_clock(tab, 0.73) == time_left
+
+  hurry_to_call(tab)
+  expect figure(tab, "steps-left") == 480 and topline(tab) == ["Running over by 240 steps"]
+  expect on_map(tab, 1529, 1680) == gold and late_mark(tab) == ""
+  expect not marks_call(tab, 1400, 1680)
+  sit_out(tab)
+  expect report(tab) == [
+    "21,406 points",
+    "14 watchers × 1,529 steps of waiting, with 151 steps to spare.",
+    "Ran 480 steps over",
+  ]
+
+  // The shape would strike another corner, but that's no longer of any use.
+  expect stars(tab) == 3 and late_mark(tab) == ""
 }

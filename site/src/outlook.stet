@@ -98,9 +98,23 @@ pub fn corner_after_next_notch(game: Game) -> Int? {
   none
 }
 
+// The step of the meeting on which a corner that's too late would come.
+fn late_corner(game: Game) -> Int? {
+  // A round that's won, or that's going to be, has no use for a later corner.
+  claim if left_alone(game).phase != :cornered and steps_to_corner(game.shape) is some(steps) {
+    result == game.step + steps and game.step + steps > game.length()
+  } else {
+    result is none
+  }
+
+  if game.phase == :cornered { return none }
+  :too_late(steps) = forecast_for(game) else return none
+  game.step + steps
+}
+
 // All that the map marks on its line.
-pub data Outlook { ending: Game, next_notch: Int? }
+pub data Outlook { ending: Game, next_notch: Int?, too_late: Int? }
 
 pub fn Outlook.new(game: Game) -> Outlook {
-  Outlook { ending: left_alone(game), next_notch: corner_after_next_notch(game) }
+  Outlook { ending: left_alone(game), next_notch: corner_after_next_notch(game), too_late: late_corner(game) }
 }

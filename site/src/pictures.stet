@@ -22,6 +22,10 @@ pub view Room() {
 
 fn map_in_words() -> Text {
   ending = play.ahead.ending
+  if play.ahead.too_late is some(step) {
+    return "The line meets no corner before the meeting ends. It meets one too late, on step {step}."
+  }
+
   if ending.phase != :cornered { return "The line meets no corner before the meeting ends." }
   "The line meets a corner on step {ending.step} of {ending.length()}."
 }
@@ -31,12 +35,13 @@ pub view UnfoldedMap() {
     <figcaption>
       <h2>"Unfolded map"</h2>
       <span><b class="gold">"◆"</b> " corner"</span>
+      <span><b class="gray">"◆"</b> " too late"</span>
       <span>
         <b class="pink">"●"</b>
         " near miss"
         <span class="wide-only">", and the watchers it draws"</span>
       </span>
-      <span class="wide-only"><b>"○"</b> " where the corner would be, one narrower"</span>
+      <span><b>"○"</b> " where the corner would be, one narrower"</span>
     </figcaption>
     <div class="picture">
       <canvas

@@ -1,9 +1,12 @@
 // How the page tests read the canvases. None of this comes from the code that draws them.
+import math { tau }
 import test_tabs { BrowserTab, TestColor, css }
 
 pub const gold = TestColor { r: 255, g: 209, b: 102, a: 255 }
 pub const pink = TestColor { r: 255, g: 125, b: 156, a: 255 }
 pub const teal = TestColor { r: 94, g: 234, b: 212, a: 255 }
+pub const violet = TestColor { r: 196, g: 176, b: 255, a: 255 }
+pub const gray = TestColor { r: 163, g: 167, b: 176, a: 255 }
 pub const time_gone = TestColor { r: 223, g: 228, b: 245, a: 255 }
 pub const time_left = TestColor { r: 159, g: 176, b: 227, a: 255 }
 
@@ -23,4 +26,19 @@ pub fn in_room(tab: BrowserTab, x: F64, y: F64) -> TestColor {
     box.width / 2.0 + (x - 480.0) * scale,
     box.height / 2.0 + (y - 250.0) * scale,
   )
+}
+
+// The stars of the band along the map's foot, by how red it is, or 0 where there's no band.
+pub fn stars_under(tab: BrowserTab, step: Int, length: Int) -> Int {
+  foot = tab.bounding_box(css("#map")).height / 2.0 + 10.0
+  match on_map(tab, step, length, above: -foot).r {
+    28 => 1
+    55 => 2
+    92 => 3
+    else => 0
+  }
+}
+
+pub fn on_clock(tab: BrowserTab, turn: F64) -> TestColor {
+  in_room(tab, 100.0 + 28.0 * (turn * tau).sin(), 68.0 - 28.0 * (turn * tau).cos())
 }

@@ -59,6 +59,15 @@ pub fn hurry_to_call(tab: BrowserTab) {
   tab.set_frame_rate(careful_rate)
 }
 
+// Fast-forwards to a little before the step with this many left, and then walks the rest.
+pub fn hurry_until_left(tab: BrowserTab, steps: Int) {
+  tab.set_frame_rate(10)
+  tab.press("f")
+  wait(100ms * ((figure(tab, "steps-left") - steps) / 12 - 1))
+  tab.press("f")
+  wait_until_left(tab, steps)
+}
+
 pub fn hold_until_left(tab: BrowserTab, steps: Int) {
   tab.key_down("space")
   wait_until_left(tab, steps)

@@ -1,8 +1,7 @@
 // Whole rounds, played on the word of the ring and of the promised points. The figures come from a
 // separate model of the game that steps the shape along.
-import math { tau }
-import test_tabs { BrowserTab, TestColor, css, wait }
-import ./pixels { gold, in_room, on_map, pink, time_gone, time_left }
+import test_tabs { BrowserTab, css, wait }
+import ./pixels { gold, in_room, on_clock, on_map, pink, stars_under, time_gone, time_left }
 import ./player { figure, hold_until_left, report, sit_out, start_on, wait_until_left }
 
 with test_tabs
@@ -53,17 +52,6 @@ fn look_closely(tab: BrowserTab, look: fn()) {
   tab.press("p")
 }
 
-// The stars of the band along the map's foot, by how red it is, or 0 where there's no band.
-fn stars_under(tab: BrowserTab, step: Int, length: Int) -> Int {
-  foot = tab.bounding_box(css("#map")).height / 2.0 + 10.0
-  match on_map(tab, step, length, above: -foot).r {
-    28 => 1
-    55 => 2
-    92 => 3
-    else => 0
-  }
-}
-
 fn check_map(tab: BrowserTab, round: Round) {
   length = round.length
   expect on_map(tab, round.corner, length) == gold
@@ -109,10 +97,6 @@ fn check_close_up(tab: BrowserTab, round: Round) {
   for side in [-10.8, 10.8] {
     expect tab.color_at(css("#close-up"), x + side, y + 2.0) == gold
   }
-}
-
-fn on_clock(tab: BrowserTab, turn: F64) -> TestColor {
-  in_room(tab, 100.0 + 28.0 * (turn * tau).sin(), 68.0 - 28.0 * (turn * tau).cos())
 }
 
 test "on each day, the corner comes where the ring was, and pays what was promised" {

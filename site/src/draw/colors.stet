@@ -1,7 +1,9 @@
-// The colors that mean the same thing in every picture. style.css has the first three too.
+// The colors that mean the same thing in every picture. style.css has the first five too.
 pub const corner = "#ffd166"
 pub const near_miss = "#ff7d9c"
 pub const path = "#5eead4"
+pub const call = "#c4b0ff"
+pub const too_late = "#a3a7b0"
 
 pub const night = "#070a14"
 pub const text = "#eef1fb"

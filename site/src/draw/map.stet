@@ -45,8 +45,9 @@ pub fn draw_map(pen: Pen, frame: Frame, outlook: Outlook) {
   here = layout.on_line(frame.step())
   pen.box(Point(0, 0), pen.size, "#0e1324")
   pen.clipped(Point(here.x, 0), pen.size, () => draw_tiles(pen, layout, game))
-  draw_deadline(pen, layout, game.length())
+  draw_deadline(pen, layout, game)
   draw_ruler(pen, layout, game.length())
+  if game.next_call() is some(step) { draw_next_call(pen, layout, step) }
 
   finish = layout.on_line(F64(outlook.ending.step))
   pen.line([layout.on_line(0), Point(pen.size.x, here.y)], "#5b6790", width: 2.0, is_dotted: true)
@@ -58,6 +59,9 @@ pub fn draw_map(pen: Pen, frame: Frame, outlook: Outlook) {
   if outlook.next_notch is some(step) { draw_next_notch(pen, layout.on_line(F64(step))) }
   if outlook.ending.phase == :cornered { draw_hit(pen, finish) }
   draw_logo(pen, here, Point(2.2, 2.2), logo_color(game.shape))
+
+  // On a phone the shape would cover this, in the meeting's last steps.
+  if outlook.too_late is some(step) { draw_late_corner(pen, layout, step) }
 }
 
 fn draw_tiles(pen: Pen, layout: Layout, game: Game) {
@@ -75,11 +79,24 @@ fn draw_tiles(pen: Pen, layout: Layout, game: Game) {
   }
 }
 
-fn draw_deadline(pen: Pen, layout: Layout, length: Int) {
-  top = Point(layout.on_line(F64(length)).x, 0)
+fn draw_deadline(pen: Pen, layout: Layout, game: Game) {
+  top = Point(layout.on_line(F64(game.length())).x, 0)
   pen.box(top, pen.size, "{colors.night}b0")
   pen.line([top, top + Point(0, pen.size.y)], colors.text, width: 2.0)
-  pen.label("MEETING ENDS", top + Point(-8, 13), 11, colors.text, align: :right)
+  words = if game.is_end_final() { "MEETING ENDS" } else { "DUE TO END" }
+  pen.label(words, top + Point(-8, 13), 11, colors.text, align: :right)
+}
+
+// On a small map the deadline's words reach past the call, so the line bends to a label of its own.
+fn draw_next_call(pen: Pen, layout: Layout, step: Int) {
+  x = layout.on_line(F64(step)).x
+  label_end = min(x, pen.size.x * end_share - 94.0)
+  pen.label("NEXT CALL", Point(label_end, 13), 11, colors.call, align: :right)
+  pen.line(
+    [Point(label_end - 62.0, 22), Point(x, 22), Point(x, pen.size.y - ruler_height)],
+    colors.call,
+    width: 2.0,
+  )
 }
 
 table band_color(stars: Stars) -> Str {
@@ -130,8 +147,24 @@ fn draw_next_notch(pen: Pen, at: Point) {
 
 fn draw_hit(pen: Pen, at: Point) {
   pen.glow(at, 70, colors.corner)
-  pen.polygon(
-    [Point(0, -18), Point(14, 0), Point(0, 18), Point(-14, 0)].map(tip => at + tip),
-    colors.corner,
-  )
+  draw_diamond(pen, at, 1.0, colors.corner)
+}
+
+fn draw_late_corner(pen: Pen, layout: Layout, step: Int) {
+  scale = layout.mark_scale()
+  var at = layout.on_line(F64(step))
+  if at.x > pen.size.x {
+    // The diamond and its arrow both fit after the deadline, where they can't seem to be in time.
+    edge = Point(pen.size.x, at.y)
+    arrow = [Point(-9, -7), Point(-2, 0), Point(-9, 7)].map(tip => edge + tip * scale)
+    pen.line(arrow, colors.too_late, width: 2.0)
+    at = edge - Point(23.0 * scale, 0)
+  }
+
+  draw_diamond(pen, at, 0.75 * scale, colors.too_late)
+}
+
+fn draw_diamond(pen: Pen, at: Point, scale: F64, color: Str) {
+  tips = [Point(0, -18), Point(14, 0), Point(0, 18), Point(-14, 0)]
+  pen.polygon(tips.map(tip => at + tip * scale), color)
 }
