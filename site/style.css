@@ -166,6 +166,7 @@ h2 { color: var(--quiet); font-size: 0.78rem; letter-spacing: 0.1em; text-transf
 .controls button:not(.big):is(:hover, [aria-pressed="true"]) { border-color: var(--path) }
 .controls [aria-pressed="true"] { color: var(--path) }
 .across { grid-column: 1 / -1 }
+.controls .overtime { align-self: center; margin: 0; font-size: 0.9em; text-align: center }
 
 .big {
   grid-column: 1 / -1;
@@ -268,6 +269,7 @@ button { min-width: 2.5rem; min-height: 2.5rem }
   .figures > div { display: flex; align-items: baseline; gap: 0.4em }
   .controls { order: -1; grid-template-rows: 3.4em 2.5rem }
   .controls:has(> :only-child) { grid-template-rows: 3.4em; margin-bottom: 0.5em }
+  .controls:has(> .overtime) { grid-template-rows: 3.4em 1.6em }
 }
 
 /* A tall phone has room for the days in a row of their own. */

@@ -33,7 +33,7 @@ test "the lobby says how each day may run over, and the rules explain calls" {
     ("friday", "May run over twice, by 15 seconds each."),
   ] {
     tab.click(css("#{day}"))
-    expect report(tab).last() == words
+    expect tab.texts(css(".overtime")) == [words]
   }
 
   tab.click("How to play")
@@ -66,7 +66,7 @@ test "wrapping up makes the end final, is announced for 48 steps, and leaves thr
   sit_out(tab)
   expect report(tab)
     == ["11,132 points", "11 watchers × 1,012 steps of waiting, with 68 steps to spare."]
-  expect stars(tab) == 3
+  expect stars(tab) == 3 and topline(tab) == ["At the buzzer!"]
 }
 
 test "an overrun lowers a promised corner's stars, but not its points" {
@@ -85,8 +85,8 @@ test "an overrun lowers a promised corner's stars, but not its points" {
   expect report(tab) == [
     "11,121 points",
     "11 watchers × 1,011 steps of waiting, with 429 steps to spare.",
-    "Ran 360 steps over",
   ]
+  expect topline(tab) == ["Corner! A bit early.", "Ran 360 steps over"]
   expect stars(tab) == 1 and tab.count(css("#wednesday .earned")) == 1
 }
 
@@ -135,7 +135,8 @@ test "each of Friday's calls is announced by itself, and a lost round gives the 
   hurry_to_call(tab)
   expect topline(tab) == [second_call] and figure(tab, "steps-left") == left
   sit_out(tab)
-  expect report(tab)[0] == "No corner, no points" and report(tab)[2] == "Ran {total} steps over"
+  expect report(tab)[0] == "No corner, no points"
+  expect topline(tab) == ["Meeting adjourned", "Ran {total} steps over"]
 }
 
 test "Monday's end is final from the start" {
@@ -178,7 +179,7 @@ test "a corner that's too late stays gray if the meeting wraps up, and pays noth
   expect figure(tab, "steps-left") == 200 and not marks_call(tab, 1000, 1200)
   sit_out(tab)
   expect report(tab) == ["No corner, no points", "It hit 329 steps later, in an empty room."]
-  expect late_mark(tab) == "◆>"
+  expect late_mark(tab) == "◆>" and topline(tab) == ["Meeting adjourned"]
 }
 
 test "the map and the clock follow each overrun, until a gray corner turns gold and pays" {
@@ -202,8 +203,8 @@ test "the map and the clock follow each overrun, until a gray corner turns gold 
   expect report(tab) == [
     "21,406 points",
     "14 watchers × 1,529 steps of waiting, with 151 steps to spare.",
-    "Ran 480 steps over",
   ]
+  expect topline(tab) == ["At the buzzer!", "Ran 480 steps over"]
 
   // The shape would strike another corner, but that's no longer of any use.
   expect stars(tab) == 3 and late_mark(tab) == ""

@@ -1,6 +1,7 @@
 // The buttons and the keys that play the game.
 import icons { Icon }
 import widgets/shortcuts { Command, Listener }
+import ./meeting { Meeting, steps_per_second }
 import ./play
 import ./sound
 
@@ -49,9 +50,13 @@ fn hold_with(event: KeyEvent) {
 pub view Controls() {
   <div class="controls">
     match play.current.phase {
-      :lobby => <button id="start" class="primary big" autofocus on.click={play.start()}>
-        "Start the meeting"
-      </button>
+      :lobby => {
+        <button id="start" class="primary big" autofocus on.click={play.start()}>
+          "Start the meeting"
+        </button>
+        // The briefing has no line to spare on a short screen, and this row is free.
+        <p class="overtime across">{overruns_in_words(play.current.meeting)}</p>
+      }
       :running if play.is_paused => <button class="primary big" autofocus on.click={play.resume()}>
         "Resume"
       </button>
@@ -65,6 +70,16 @@ pub view Controls() {
       :cornered | :adjourned => <Afterward/>
     }
   </div>
+}
+
+fn overruns_in_words(meeting: Meeting) -> Text {
+  seconds = meeting.extra / steps_per_second
+  match meeting.most_overruns {
+    0 => "This one never runs over."
+    1 => "May run over once, by {seconds} seconds."
+    2 => "May run over twice, by {seconds} seconds each."
+    else => panic("no meeting runs over more than twice")
+  }
 }
 
 fn hold_label() -> Str {

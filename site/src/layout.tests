@@ -1,6 +1,9 @@
 // What has to be on the screen, at every size that the game is meant for.
 import test_tabs { BoundingBox, BrowserTab, css, wait }
-import ./player { open_game, report, tap_with_left, wait_until_left }
+import ./player {
+  hold_until_left, hurry_to_call, hurry_until_left, linger, open_game, report, sit_out,
+  tap_with_left, wait_until_left,
+}
 
 with test_tabs
 
@@ -17,9 +20,9 @@ fn borderline_screens() -> List<(Int, Int)> {
 }
 
 // No two of these may overlap.
-const parts = "h1, button, #room, figcaption, canvas, .report > *, .best, dt, dd"
+const parts = "h1, button, figcaption > *, canvas, .report > :not(.topline), .topline > *, .controls p, .best, dt, dd"
 
-const essentials = "#room, #map, .report > *, #adjustments, .controls button"
+const essentials = "#room, #map, .map figcaption > *, .report > *, #adjustments, .controls > *"
 
 fn is_inside(box: BoundingBox, outer: BoundingBox) -> Bool {
   slack = 0.02  // The browser lays a page out in 64ths of a pixel.
@@ -32,10 +35,12 @@ fn is_inside(box: BoundingBox, outer: BoundingBox) -> Bool {
 fn faults_at(tab: BrowserTab, width: Int, height: Int) -> List<Text> {
   screen = BoundingBox { x: 0, y: 0, width: F64(width), height: F64(height) }
   boxes = tab.bounding_boxes(css(parts))
-  words = tab.bounding_boxes(css(".report, .report > *"))
+  words = tab.bounding_boxes(css(".report, .report > *, .topline > *"))
+  map = tab.bounding_boxes(css(".map, .map figcaption > *, #map"))
   checks = [
     ("off the screen", tab.bounding_boxes(css(essentials)).all(box => is_inside(box, screen))),
     ("words cut off", words.all(box => is_inside(box, words[0]))),
+    ("map or legend cut off", map.size == 7 and map.all(box => is_inside(box, map[0]))),
     ("overlap", boxes.all(box => boxes.count(other => other.overlaps(box)) == 1)),
     ("too wide", not tab.overflows_horizontally(css("html, h1, button, .panel, .report"))),
     (
@@ -97,6 +102,68 @@ test "a win and then a loss fit the screen throughout, and the big button stays 
   tab.press("f")
   wait(7s)
   expect report(tab)[0] == "No corner, no points" and check_on(tab, screens) == places
+}
+
+test "a meeting that runs over twice fits the screen throughout, with or without a best" {
+  set_time_limit(10m)
+  (has_best, screens) = (each(true, false), common_screens)
+  tab = open_game()
+  if has_best {
+    tab.store(:local, "records", `{"by_meeting":{"thursday":{"points":11044,"stars":2}}}`)
+  }
+
+  tab.click(css("#thursday"))
+  places = check_on(tab, screens)
+  linger(tab, 1050)
+  tab.click("Start the meeting")
+  wait_until_left(tab, 1200 - 24)
+  hold_until_left(tab, 1200 - 160)
+  for (left, headline) in [(201, "Corner in 529 steps"), (241, "Corner in 329 steps")] {
+    hurry_until_left(tab, left)
+    expect tab.is_visible("May run over") and check_on(tab, screens) == places
+    hurry_to_call(tab)
+    expect report(tab)[0] == headline
+    expect tab.texts(css(".call")) == ["Running over by 240 steps"]
+    expect check_on(tab, screens) == places
+  }
+
+  tab.press("p")
+  expect tab.is_visible("Resume") and check_on(tab, screens) == places
+  tab.press("p")
+  sit_out(tab)
+  expect tab.is_visible("Ran 480 steps over") and check_on(tab, screens) == places
+}
+
+test "the longest words about running over fit at every size" {
+  set_time_limit(10m)
+  (is_won, has_best) = each((true, true), (true, false), (false, true))
+  screens = common_screens + borderline_screens()
+  tab = open_game()
+  if has_best {
+    tab.store(:local, "records", `{"by_meeting":{"friday":{"points":14927,"stars":3}}}`)
+  }
+
+  tab.click(css("#friday"))
+  places = check_on(tab, screens)
+  linger(tab, 2)
+  tab.click("Start the meeting")
+  if is_won {
+    wait_until_left(tab, 1440 - 24)
+    hold_until_left(tab, 1440 - 285)
+  }
+
+  hurry_to_call(tab)
+  if is_won {
+    expect report(tab)[0] == "Corner in 371 steps"
+    expect tab.texts(css(".topline > *")) == ["Running over by 360 steps", "May run over"]
+    expect check_on(tab, screens) == places
+  }
+
+  hurry_to_call(tab)
+  sit_out(tab)
+  heading = if is_won { "Corner! A bit early." } else { "Meeting adjourned" }
+  expect tab.texts(css(".topline > *")) == [heading, "Ran 720 steps over"]
+  expect check_on(tab, screens) == places
 }
 
 test "at 1280 by 720, the header, the pictures, the panel and the big button keep their places" {

@@ -1,6 +1,6 @@
 // The words and figures beside the room.
 import ./controls { Controls }
-import ./meeting { Meeting, Stars, stars_for_corner, steps_per_second }
+import ./meeting { Stars, stars_for_corner, steps_per_second }
 import ./play
 import ./stars { StarRow }
 
@@ -12,7 +12,6 @@ pub view Panel() {
       :cornered => <Triumph/>
       :adjourned => <Letdown/>
     }
-    <p id="announcement" class="sr-only" role="status">{announcement() else ""}</p>
     <BestSoFar/>
     <dl class="figures">
       <div>
@@ -22,6 +21,7 @@ pub view Panel() {
       <div><dt>"Adjustments"</dt><dd id="adjustments">{play.current.adjustments_left}</dd></div>
     </dl>
     <Controls/>
+    <p class="sr-only" role="status">{announcement() else ""}</p>
   </section>
 }
 
@@ -40,16 +40,6 @@ view BestSoFar() {
   }
 }
 
-fn overruns_in_words(meeting: Meeting) -> Text {
-  seconds = meeting.extra / steps_per_second
-  match meeting.most_overruns {
-    0 => "This one never runs over."
-    1 => "May run over once, by {seconds} seconds."
-    2 => "May run over twice, by {seconds} seconds each."
-    else => panic("no meeting runs over more than twice")
-  }
-}
-
 view Briefing() {
   <div class="report">
     <h2>
@@ -61,7 +51,6 @@ view Briefing() {
       " when the map shows a " <b class="gold">"gold corner"</b>
       " just before the meeting ends."
     </p>
-    <p class="overtime">{overruns_in_words(play.current.meeting)}</p>
   </div>
 }
 
@@ -125,20 +114,19 @@ view Triumph() {
   live game = play.current
 
   <div class="report">
-    <h2>{verdict(@game.stars())}</h2>
+    <ResultHeading words={verdict(@game.stars())}/>
     <p class="headline gold">"{@game.payoff().with_commas()} points"</p>
     <StarRow earned={@game.stars()}/>
     <p>
       "{@game.watchers().with_noun("watcher")} × {in_steps(@game.step)} of waiting, "
       "with {in_steps(@game.steps_left())} to spare."
     </p>
-    <TimeOver/>
   </div>
 }
 
 view Letdown() {
   <div class="report">
-    <h2>"Meeting adjourned"</h2>
+    <ResultHeading words="Meeting adjourned"/>
     <p class="headline">"No corner, no points"</p>
     <p>
       if play.forecast is :too_late(steps) {
@@ -147,12 +135,14 @@ view Letdown() {
         "At that width it was never going to happen. This could have been an email."
       }
     </p>
-    <TimeOver/>
   </div>
 }
 
-view TimeOver() {
-  if play.current.overruns > 0 {
-    <p class="overtime">"Ran {in_steps(play.current.steps_over())} over"</p>
-  }
+view ResultHeading(words: Str) {
+  <div class="topline">
+    <h2>{words}</h2>
+    if play.current.overruns > 0 {
+      <span class="overtime">"Ran {in_steps(play.current.steps_over())} over"</span>
+    }
+  </div>
 }
