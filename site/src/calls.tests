@@ -82,10 +82,8 @@ test "an overrun lowers a promised corner's stars, but not its points" {
   expect topline(tab) == ["Running over by 360 steps"]
   expect announced(tab) == "Running over by 360 steps"
   sit_out(tab)
-  expect report(tab) == [
-    "11,121 points",
-    "11 watchers × 1,011 steps of waiting, with 429 steps to spare.",
-  ]
+  expect report(tab)
+    == ["11,121 points", "11 watchers × 1,011 steps of waiting, with 429 steps to spare."]
   expect topline(tab) == ["Corner! A bit early.", "Ran 360 steps over"]
   expect stars(tab) == 1 and tab.count(css("#wednesday .earned")) == 1
 }
@@ -200,10 +198,8 @@ test "the map and the clock follow each overrun, until a gray corner turns gold 
   expect on_map(tab, 1529, 1680) == gold and late_mark(tab) == ""
   expect not marks_call(tab, 1400, 1680)
   sit_out(tab)
-  expect report(tab) == [
-    "21,406 points",
-    "14 watchers × 1,529 steps of waiting, with 151 steps to spare.",
-  ]
+  expect report(tab)
+    == ["21,406 points", "14 watchers × 1,529 steps of waiting, with 151 steps to spare."]
   expect topline(tab) == ["At the buzzer!", "Ran 480 steps over"]
 
   // The shape would strike another corner, but that's no longer of any use.

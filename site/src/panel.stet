@@ -64,7 +64,11 @@ view Forecast() {
   <div class="report">
     // A call borrows the heading's place, so that the forecast is neither covered nor moved.
     <div class="topline">
-      if announcement() is some(words) { <h2 class="call">{words}</h2> } else { <h2>"Forecast"</h2> }
+      if announcement() is some(words) {
+        <h2 class="call">{words}</h2>
+      } else {
+        <h2>"Forecast"</h2>
+      }
       if not play.current.is_end_final() { <span class="overtime">"May run over"</span> }
     </div>
     if play.current.is_held() {

@@ -88,7 +88,9 @@ fn draw_speech(pen: Pen, words: Str) {
   pen.polygon([Point(72, 192), Point(94, 192), Point(92, 210)], "#dfe4f5")
   lines = words.lines()
   top = 175.0 - 9.5 * F64(lines.size)
-  for i, line in lines { pen.label(line, Point(100, top + F64(i) * 19.0), 15, "#232a45") }
+  for i, line in lines {
+    pen.label(line, Point(100, top + F64(i) * 19.0), 15, "#232a45")
+  }
 }
 
 // Every meeting takes an hour by this clock, and the colored part is what's left as it stands.
