@@ -2,6 +2,7 @@
 import ./bounce { Axis, Bounce, shape_width }
 import ./meeting { Meeting, Stars, stars_for_corner }
 import ./near_miss { NearMiss, gap_of, watchers_earned }
+import ./promises { waited }
 
 pub const adjustments_allowed = 3
 pub const narrowest_span = 24
@@ -108,6 +109,9 @@ pub fn Game.recent_call(self) -> Call? {
 
 // How many overruns there are in all, if no corner cuts the meeting short.
 pub spec fn Game.overruns_due(self) -> Int { min(@lobby_remainder, @meeting.most_overruns) }
+
+// The meeting's length once every call has been made.
+pub spec fn Game.final_length(self) -> Int { @meeting.booked + @overruns_due() * @meeting.extra }
 
 // The same round, but with no more overruns to come. Whatever looks ahead has to start from this,
 // or it would give the next call away.
@@ -264,6 +268,7 @@ pub fn Game.advance(edit self) {
       old @latest_call
     }
 
+  claim if not old @is_over() { (@fresh_call() is not none) == is_call }
   claim @overruns == old @overruns + (if is_overrun { 1 } else { 0 })
   claim @length() == old @length() + (if is_overrun { @meeting.extra } else { 0 })
   claim @is_end_final()
@@ -280,13 +285,13 @@ pub fn Game.advance(edit self) {
   claim never panics
 
   if @is_over() { return }
+  (end, next_call) = (@length(), @next_call())
   @shape = @shape.next()
   if @phase == :lobby {
     @lobby_remainder = (@lobby_remainder + 1) % 4
     return
   }
 
-  (end, next_call) = (@length(), @next_call())
   @step += 1
   if gap_of(@shape) is some(gap) { @near_misses.push(NearMiss { step: @step, gap }) }
   if @shape.is_in_corner() or @step == end {
@@ -305,6 +310,17 @@ pub fn Game.advance(edit self) {
     if call == :overrun { @overruns += 1 }
     @latest_call = (call, @step)
   }
+}
+
+// However long the lobby lasts, its steps decide the overruns.
+pub proof fn the_lobby_decides(meeting: Meeting, steps: Int) {
+  require steps >= 0
+
+  spec lobby = waited(Game(meeting), steps)
+  claim lobby.phase == :lobby and lobby.meeting == meeting and lobby.lobby_remainder == steps % 4
+  claim lobby.overruns_due() == min(steps % 4, meeting.most_overruns)
+
+  if steps > 0 { the_lobby_decides(meeting, steps - 1) }
 }
 
 // The edge waits while the shape is in its way. If it could push the shape or meet it, then a

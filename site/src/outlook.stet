@@ -4,7 +4,7 @@ import ./forecast { no_corner_is_overlooked, steps_to_corner }
 import ./game { Game }
 import ./near_miss { watchers_along }
 import ./orbit { after }
-import ./promises { held_until_it_moves, locked, pressed, waited }
+import ./promises { begun, held_until_it_moves, locked, pressed, waited }
 
 // The numbers are steps from now.
 pub type Forecast = in_time(Int) | too_late(Int) | no_corner
@@ -34,11 +34,8 @@ pub fn left_alone(game: Game) -> Game {
   // The watchers that are promised are those here now, and those that the path will earn.
   claim result.watchers() == game.watchers() + watchers_along(game.shape, result.step - game.step)
   claim result.meeting == game.meeting and result.step >= game.step and result.is_over()
-  claim result.length() == game.length()
-  claim if game.phase != :lobby {
-    identical(result, waited(locked(game.as_it_stands()), result.step - game.step))
-  }
-
+  claim result.length() == game.length() and (not game.is_over() or result.phase == game.phase)
+  claim identical(result, waited(locked(begun(game.as_it_stands())), result.step - game.step))
   claim terminates
   claim never panics
 
@@ -46,7 +43,7 @@ pub fn left_alone(game: Game) -> Game {
   later.start()
   later.lock()
   while later.phase == :running {
-    decreases later.steps_left()
+    decreases later.final_length() - later.step
     invariant later.watchers()
       == game.watchers() + watchers_along(game.shape, later.step - game.step)
 
@@ -84,7 +81,7 @@ pub fn corner_after_next_notch(game: Game) -> Int? {
   var later = game.as_it_stands()
   later.press()
   while later.is_held() and not later.is_narrowest() {
-    decreases later.steps_left()
+    decreases later.final_length() - later.step
     invariant later.shape.window_width() == game.shape.window_width()
     invariant identical(held_until_it_moves(later), nudged)
 
@@ -107,6 +104,9 @@ fn late_corner(game: Game) -> Int? {
     result is none
   }
 
+  claim terminates
+  claim never panics
+
   if game.phase == :cornered { return none }
   :too_late(steps) = forecast_for(game) else return none
   game.step + steps
@@ -116,5 +116,9 @@ fn late_corner(game: Game) -> Int? {
 pub data Outlook { ending: Game, next_notch: Int?, too_late: Int? }
 
 pub fn Outlook.new(game: Game) -> Outlook {
-  Outlook { ending: left_alone(game), next_notch: corner_after_next_notch(game), too_late: late_corner(game) }
+  Outlook {
+    ending: left_alone(game),
+    next_notch: corner_after_next_notch(game),
+    too_late: late_corner(game),
+  }
 }

@@ -1,6 +1,16 @@
 // What the player is told, set beside what the game then does. Nothing here runs.
+import ./cues { cue_for }
+import ./forecast { no_corner_is_overlooked, steps_to_corner }
 import ./game { Game }
-import ./outlook { Outlook }
+import ./near_miss { watchers_along }
+import ./orbit { after }
+import ./outlook { Outlook, forecast_for }
+
+pub spec fn begun(game: Game) -> Game {
+  var later = game
+  later.start()
+  later
+}
 
 pub spec fn pressed(game: Game) -> Game {
   var later = game
@@ -31,12 +41,18 @@ pub spec fn waited(game: Game, steps: Int) -> Game {
   if steps <= 0 { game } else { stepped(waited(game, steps - 1)) }
 }
 
+// Unlike the steps left, this counts the overruns that haven't been called yet.
+spec fn steps_to_come(game: Game) -> Int { game.final_length() - game.step }
+
 // The game just after the edge's next move. It's none if there's no hold, or the round ends first.
 pub spec fn held_until_it_moves(game: Game) -> Game? {
-  decreases game.steps_left()
+  decreases steps_to_come(game)
   claim if game.is_narrowest() { result is none }
   claim if result is some(nudged) {
-    nudged.phase == :running and nudged.shape.window_width() == game.shape.window_width() - 1
+    nudged.phase == :running
+      and nudged.shape.window_width() == game.shape.window_width() - 1
+      and nudged.step > game.step
+      and nudged.final_length() == game.final_length()
   }
 
   if not game.is_held() { return none }
@@ -49,7 +65,7 @@ pub spec fn held_until_it_moves(game: Game) -> Game? {
 }
 
 // The player locks the width, and does nothing for the rest of the meeting's time.
-spec fn sat_out(game: Game) -> Game { waited(locked(game), game.length() - game.step) }
+spec fn sat_out(game: Game) -> Game { waited(locked(game), steps_to_come(game)) }
 
 proof fn an_ending_is_final(game: Game, end: Int, steps: Int) {
   require 0 <= end <= steps and waited(game, end).is_over()
@@ -58,32 +74,167 @@ proof fn an_ending_is_final(game: Game, end: Int, steps: Int) {
   if steps > end { an_ending_is_final(game, end, steps - 1) }
 }
 
+// Whatever is called, a shape that's left alone keeps its course until its first corner.
+proof fn calls_leave_the_course_alone(game: Game, steps: Int) {
+  require game.phase == :running and not game.is_held() and steps >= 0
+
+  spec later = waited(game, steps)
+  spec taken = later.step - game.step
+  claim later.final_length() == game.final_length() and later.length() >= game.length()
+  claim later.phase != :lobby and not later.is_held()
+  claim 0 <= taken <= steps and (later.is_over() or taken == steps)
+  claim later.shape == after(game.shape, taken)
+  claim later.watchers() == game.watchers() + watchers_along(game.shape, taken)
+  claim if later.phase == :cornered {
+    steps_to_corner(game.shape) == taken
+  } else if steps_to_corner(game.shape) is some(forecast) {
+    forecast > taken
+  }
+
+  if steps > 0 { calls_leave_the_course_alone(game, steps - 1) }
+  if later.phase == :cornered { no_corner_is_overlooked(game.shape, taken) }
+}
+
+// A forecast corner comes on its step, and pays as usual, if the meeting lasts that long in the
+// end. That goes for one that's too late as things stand, too.
+pub proof fn a_corner_comes_if_the_meeting_lasts(game: Game) {
+  require game.phase == :running
+
+  spec ended = sat_out(game)
+  claim if steps_to_corner(game.shape) is some(steps) and game.step + steps <= game.final_length() {
+    ended.phase == :cornered
+      and ended.step == game.step + steps
+      and ended.watchers() == game.watchers() + watchers_along(game.shape, steps)
+  } else {
+    ended.phase == :adjourned and ended.step == game.final_length()
+  }
+
+  claim ended.length() >= game.length()
+
+  calls_leave_the_course_alone(locked(game), steps_to_come(game))
+}
+
+// `plain` is the same round as `real`, except that it never runs over any more, and may have missed
+// some overruns already.
+spec fn keeps_pace(plain: Game, real: Game) -> Bool {
+  (plain.meeting, plain.phase, plain.step) == (real.meeting, real.phase, real.step)
+    and (plain.shape, plain.edge) == (real.shape, real.edge)
+    and plain.near_misses == real.near_misses
+    and plain.overruns == plain.overruns_due()
+    and plain.overruns <= real.overruns
+}
+
+proof fn pace_is_kept_to_the_end(plain: Game, real: Game) {
+  require keeps_pace(plain, real) and plain.phase != :lobby
+
+  spec next = stepped(plain)
+  claim next.length() == plain.length() and next.near_misses == stepped(real).near_misses
+  claim keeps_pace(next, stepped(real))
+    or (next.phase == :adjourned and stepped(real).phase == :running)
+}
+
+proof fn waiting_keeps_pace(plain: Game, real: Game, steps: Int) {
+  require keeps_pace(plain, real) and plain.phase == :running and 0 <= steps <= plain.steps_left()
+
+  spec later = waited(plain, steps)
+  claim later.length() == plain.length() and later.step <= plain.step + steps
+  claim later.phase != :lobby and later.near_misses == waited(real, steps).near_misses
+  claim keeps_pace(later, waited(real, steps)) or later.phase == :adjourned
+
+  if steps > 0 {
+    waiting_keeps_pace(plain, real, steps - 1)
+    pace_is_kept_to_the_end(waited(plain, steps - 1), waited(real, steps - 1))
+  }
+}
+
+proof fn holding_keeps_pace(plain: Game, real: Game) {
+  require keeps_pace(plain, real)
+  decreases steps_to_come(plain)
+  claim if held_until_it_moves(plain) is some(nudged) {
+    held_until_it_moves(real) is some(twin)
+      and (twin.step, twin.shape) == (nudged.step, nudged.shape)
+      and nudged.length() == plain.length()
+  } else if held_until_it_moves(real) is some(twin) {
+    twin.step >= plain.length()
+  }
+
+  if plain.is_held() {
+    pace_is_kept_to_the_end(plain, real)
+    if keeps_pace(stepped(plain), stepped(real)) {
+      holding_keeps_pace(stepped(plain), stepped(real))
+    }
+  }
+}
+
 // "That pays N points, with M watching." A player who locks the width and sits out the meeting
-// gets just that, and the corner and near misses that the map showed.
+// gets just that, and the corner and near misses that the map showed, whatever is called. Only an
+// overrun can lower the stars, or bring anything where no corner was promised.
 pub proof fn the_promise_is_paid(game: Game) {
   require game.phase == :running
 
   spec promised = Outlook(game).ending
   spec ended = sat_out(game)
-  claim ended.payoff() == promised.payoff() and ended.watchers() == promised.watchers()
-  claim ended.phase == promised.phase and ended.step == promised.step
-  claim ended.near_misses == promised.near_misses
+  claim if promised.phase == :cornered or ended.length() == game.length() {
+    ended.payoff() == promised.payoff()
+      and ended.watchers() == promised.watchers()
+      and (ended.phase, ended.step) == (promised.phase, promised.step)
+      and ended.near_misses == promised.near_misses
+  }
 
-  an_ending_is_final(locked(game), promised.step - game.step, game.steps_left())
+  claim if ended.length() == game.length() { ended.stars() == promised.stars() }
+  claim if promised.phase == :cornered { 1 <= ended.stars() <= promised.stars() }
+
+  // However it runs over, nobody is the poorer, and the map was right as far as it went.
+  claim ended.payoff() >= promised.payoff()
+  claim waited(locked(game), promised.step - game.step).near_misses == promised.near_misses
+
+  steps = promised.step - game.step
+  a_corner_comes_if_the_meeting_lasts(game)
+  waiting_keeps_pace(locked(game.as_it_stands()), locked(game), steps)
+  if waited(locked(game), steps).is_over() {
+    an_ending_is_final(locked(game), steps, steps_to_come(game))
+  }
+}
+
+// The step of a round's corner, if it had one by this end.
+spec fn corner_by(ended: Game, end: Int) -> Int? {
+  if ended.phase == :cornered and ended.step <= end { ended.step } else { none }
 }
 
 // A player who presses now, or goes on holding, and lets go on the edge's next move, gets a corner
-// on the ring's step. If there's no ring, then either the edge can't move or that brings no corner.
+// on the ring's step. If there's no ring, then either the edge can't move or that brings no corner
+// by the end as it stands.
 pub proof fn the_ring_is_right(game: Game) {
   spec ring = Outlook(game).next_notch
-  claim if held_until_it_moves(pressed(game)) is some(nudged)
-      and sat_out(nudged).phase == :cornered {
-    ring == sat_out(nudged).step
+  claim if held_until_it_moves(pressed(game)) is some(nudged) {
+    ring == corner_by(sat_out(nudged), game.length())
   } else {
     ring is none
   }
 
-  if held_until_it_moves(pressed(game)) is some(nudged) { the_promise_is_paid(nudged) }
+  holding_keeps_pace(pressed(game.as_it_stands()), pressed(game))
+  if held_until_it_moves(pressed(game)) is some(nudged) {
+    a_corner_comes_if_the_meeting_lasts(nudged)
+  }
+}
+
+// Two rounds that differ only in the calls to come. No file but game.stet can tell them apart,
+// except by playing them on.
+spec fn look_alike(one: Game, other: Game) -> Bool {
+  identical(one.as_it_stands(), other.as_it_stands())
+}
+
+// Whatever the player does in two such rounds, they get the same forecast, marks and sounds, and go
+// on looking alike until a call is made.
+pub proof fn no_call_is_given_away(one: Game, other: Game) {
+  require look_alike(one, other)
+  claim forecast_for(one) == forecast_for(other) and Outlook(one) == Outlook(other)
+  claim look_alike(begun(one), begun(other)) and look_alike(locked(one), locked(other))
+  claim look_alike(pressed(one), pressed(other)) and look_alike(released(one), released(other))
+  claim if stepped(one).fresh_call() is none {
+    look_alike(stepped(one), stepped(other))
+      and cue_for(one, stepped(one)) == cue_for(other, stepped(other))
+  }
 }
 
 // Nobody lets go on the very step. Until the edge moves again, it makes no difference when they do.
@@ -126,7 +277,7 @@ spec fn steps_to_clear(game: Game) -> Int {
 // A tap is a hold that's let go just after the edge's first move.
 proof fn a_tap_is_a_short_hold(game: Game) {
   require game.edge == :pressed
-  decreases game.steps_left()
+  decreases steps_to_come(game)
 
   spec soon = waited(released(game), steps_to_clear(game))
   claim if held_until_it_moves(game) is some(nudged) {
@@ -158,7 +309,7 @@ pub proof fn every_tap_counts(game: Game) {
   spec width = game.shape.window_width()
   spec ring = Outlook(game).next_notch
   spec soon = waited(released(game), 4)
-  spec ended = waited(soon, game.steps_left())
+  spec ended = waited(soon, steps_to_come(game))
   claim ended.is_over()
   claim not soon.is_held() and soon.shape.window_width() == ended.shape.window_width()
   claim if ended.shape.window_width() == width {
@@ -166,7 +317,7 @@ pub proof fn every_tap_counts(game: Game) {
   } else {
     ended.shape.window_width() == width - 1
       and ended.adjustments_left == game.adjustments_left - 1
-      and if ended.phase == :cornered { ring == ended.step } else { ring is none }
+      and ring == corner_by(ended, game.length())
   }
 
   steps = steps_to_clear(game)
@@ -174,14 +325,14 @@ pub proof fn every_tap_counts(game: Game) {
   a_tap_is_a_short_hold(game)
   waits_add_up(released(game), steps, 4 - steps)
   a_forecast_stands(settled, 4 - steps)
-  waits_add_up(settled, 4 - steps, game.steps_left())
-  a_forecast_stands(settled, game.steps_left() + 4 - steps)
+  waits_add_up(settled, 4 - steps, steps_to_come(game))
+  a_forecast_stands(settled, steps_to_come(game) + 4 - steps)
   the_ring_is_right(game)
   if held_until_it_moves(game) is some(nudged) {
-    the_promise_is_paid(nudged)
-    an_ending_is_final(settled, nudged.steps_left(), game.steps_left() + 4 - steps)
+    a_corner_comes_if_the_meeting_lasts(nudged)
+    an_ending_is_final(settled, steps_to_come(nudged), steps_to_come(game) + 4 - steps)
   } else {
     an_ending_is_final(settled, 0, 4 - steps)
-    an_ending_is_final(soon, 0, game.steps_left())
+    an_ending_is_final(soon, 0, steps_to_come(game))
   }
 }
