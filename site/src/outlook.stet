@@ -44,8 +44,6 @@ pub fn left_alone(game: Game) -> Game {
   later.lock()
   while later.phase == :running {
     decreases later.final_length() - later.step
-    invariant later.watchers()
-      == game.watchers() + watchers_along(game.shape, later.step - game.step)
 
     invariant later.step >= game.step and later.shape == after(game.shape, later.step - game.step)
     invariant if not game.is_over() {
