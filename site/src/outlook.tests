@@ -37,15 +37,16 @@ test "there's no next notch once the adjustments are spent" {
   }
 }
 
-// Whether some hold that starts now can be released on a three-star corner.
-fn has_three_star_release(from: Game) -> Bool {
+// Whether some hold that starts now can be released on a three-star corner, if this is the end.
+fn has_three_star_release(from: Game, end: Int) -> Bool {
   var game = copy from
   game.press()
   while game.is_held() and not game.is_narrowest() {
     run_until(edit game, game.step + game.meeting.pace)
     if game.is_held()
-        and forecast_for(game) is :in_time(steps)
-        and stars_for_corner(game.step + steps, game.length()) == 3 {
+        and steps_to_corner(game.shape) is some(steps)
+        and game.step + steps <= end
+        and stars_for_corner(game.step + steps, end) == 3 {
       return true
     }
   }
@@ -53,15 +54,16 @@ fn has_three_star_release(from: Game) -> Bool {
   false
 }
 
-test "three stars can be had from every place where a meeting can start" {
+test "three stars can be had from every place where a meeting can start, however long it runs" {
   set_time_limit(120s)
   meeting = each(Meeting.all)
+  end = meeting.booked + each(0..=meeting.most_overruns) * meeting.extra
   var lobby = Game(meeting)
   loop {
     var game = copy lobby
     game.start()
     run_until(edit game, 13)  // A mouse or a finger can't hold any sooner.
-    while not has_three_star_release(game) {
+    while not has_three_star_release(game, end) {
       run_until(edit game, game.step + 20)
       expect not game.is_over()
     }
