@@ -61,8 +61,8 @@ Running over:
 - Steps left, the clock, the map, its star bands, the forecast and the ring go by the end as it stands, and follow an overrun on its very step.
 - Stars go by the length when the corner comes, so an overrun can lower a promised corner's stars, but never its points. A corner that was too late may come in time, and then pays as usual.
 - A call leaves the shape, the width, the watchers and the adjustments alone, and a hold or a waiting tap carries on through it. It switches Fast-forward off on its very step, and its sound replaces any other on that step.
-- The lobby says how often the day may run over, and by how many seconds. Until the end is final, the forecast adds "May run over", even during a hold, and the map reads "DUE TO END" and marks the next call.
-- The presenter, the panel and screen readers give a call for 48 steps, counting its own, or until the round ends. "Running over by 240 steps" is what that call added, and the result's "Ran 480 steps over" is the total.
+- The lobby says, under Start, how often the day may run over and by how many seconds. Until the end is final, the forecast adds "May run over", even during a hold, and the map reads "DUE TO END" and marks the next call.
+- The presenter, the panel and screen readers give a call for 48 steps, counting its own, or until the round ends. In the panel it takes the place of the heading "Forecast". "Running over by 240 steps" is what that call added, and the result's "Ran 480 steps over" is the total.
 - On any day, a corner that's too late has a gray diamond: in its place if its middle is on the map, and otherwise at the right edge with an arrow. The legend explains it and the ring on every screen.
 
 These must always hold:
@@ -77,30 +77,40 @@ The shape and its forecast:
 
 - The shape moves one unit on each axis at each step, and turns just when it reaches a wall. It's in a corner just when it touches two walls (bounce.stet). It moves like that until the round ends, whether the edge is locked, waiting or moving (game.stet).
 - The forecast names the first step on which the shape will be in a corner, and says never only if there's no such step, however far off. That holds for every position and heading, in any window with 2 to 100 units of travel each way (forecast.stet, against the step-by-step account in orbit.stet).
-- If the width is left alone, the meeting ends in a corner on the very step that was forecast. If the forecast was too late or never, it ends with no corner (outlook.stet).
+- If the width is left alone, the meeting ends in a corner on the very step that was forecast. If the forecast was too late or never, there's no corner by the end as it stands (outlook.stet).
 
 What the player is promised, at any moment of any round (promises.stet):
 
-- Lock the width and wait, and you get just the points, watchers, corner and near misses that were promised.
-- Press now, or go on holding, and let go after the edge's next move, and the corner comes on the white ring's step. With no ring, either the edge can't move or that move brings no corner in time. It makes no difference when you let go, until the edge moves again.
-- Let go of an accepted press before the edge has moved, and within four steps the window is narrower by exactly one, for one adjustment, and stays so. The corner comes on the ring's step, and with no ring there's none. If the round ends before that move, the tap is free.
+- Lock the width and wait, and a promised corner comes on its step, with just the points, watchers and near misses that were promised, whatever is called. Only an overrun can change its stars, and only by lowering them. With no corner promised and no overrun, the meeting ends just as the map showed.
+- A corner that's too late comes on its step, and pays as usual, just if the meeting runs over that far.
+- Press now, or go on holding, and let go after the edge's next move, and the corner comes on the white ring's step. With no ring, either the edge can't move or that move brings no corner by the end as it stands. It makes no difference when you let go, until the edge moves again.
+- Let go of an accepted press before the edge has moved, and within four steps the window is narrower by exactly one, for one adjustment, and stays so. The corner comes on the ring's step, and with no ring there's none by the end as it stands. If the round ends before that move, the tap is free.
 - Once there's no hold or waiting tap, only a new press can change the width or spend an adjustment. That the page gives its forecast only then is tested.
 
 The round (game.stet, near_miss.stet and meeting.stet):
 
 - The first corner ends it. There are points just when it ended in a corner, which can't be after the meeting's last step. They're the watchers times the step.
-- It has no stars without a corner. A corner earns one, two with at most a quarter of the meeting to spare, or three with at most a tenth.
+- It has no stars without a corner. A corner earns one, two with at most a quarter of the meeting's length at that moment to spare, or three with at most a tenth.
 - It starts with one watcher. Hitting a wall with the other 1, 2, 3 or 4 steps ahead, at the width that the step began with, adds 4, 3, 2 or 1, and nothing else changes the count.
 - The width changes only during a hold or a waiting tap, only inward and by one at a time, and the edge never moves onto the shape. A hold that moves it spends just one of three adjustments, and any other hold is free.
 - A press is accepted whenever the meeting is running, the button is up, an adjustment is left and the width is over 36. The edge then moves on the next step and at the meeting's pace, waits only for the shape, and stops at 36.
-- Each meeting is longer than the one before, and has a quicker edge.
+- Each meeting is booked for longer than the one before, and has a quicker edge.
 - Taking a step, and working out the steps to the corner, the ending and the ring, always finish and never panic.
+
+Running over (game.stet and promises.stet):
+
+- There's a call just when a step leaves a sixth of the current length, the end isn't final and no corner comes. It's an overrun until there have been as many as the lobby's steps decide, and then a wrap-up. A meeting with no corner has just that many.
+- The end moves only at an overrun, later by the day's amount, and never once it's final. It's final from the start on Monday, and otherwise from a wrap-up or the day's last overrun. Three stars are earned only once it's final.
+- What's said above of the shape, the edge, the watchers and the adjustments holds on a call's step too.
+- Two rounds that differ only in the calls to come have the same forecast, the same corner, ring and near misses for the map, and the same choice of sound. Whatever the player does, they go on differing in nothing else until a call is made. Only game.stet can read what decides the calls. That the page shows the same for both is tested.
+- A call stays the one to announce for 48 steps, unless the round ends.
 
 The rest:
 
+- The map is given a late corner's step just when the round isn't won or going to be, and the shape has a corner to come (outlook.stet).
 - A corner that the map's geometry puts on the line ahead is one that the shape strikes (unfolded.stet).
 - Recording a result keeps the higher points and the higher stars, and leaves the other meetings' records alone (records.stet).
-- The fanfare is chosen just for a corner, and the groan just for an ending without one. A notch's sound is chosen by the stars that its width would earn. A near miss on any other step gets the gasp (cues.stet).
+- The fanfare is chosen just for a corner, and the groan just for an ending without one. A call's step gets that call's sound. Otherwise, a notch's sound is chosen by the stars that its width would earn as the end stands. A near miss on any other step gets the gasp (cues.stet).
 - A near miss stays the one to call out for 30 steps, unless another comes or the round ends (draw/frame.stet).
 - The right figures go into the window's title, the near miss's callout, the labels of the map's dots and the corridor's "AND N MORE" (draw/). These four claims rest on Stet's experimental model of a page, and don't say that the words can be seen.
 
@@ -109,14 +119,16 @@ The rest:
 The proofs stop at the page. They don't say that a key reaches the game, that a view shows the value that was worked out, or that a mark is drawn in the right place.
 
 - A whole round on each of the five days, and one with a second adjustment, against figures from a separate model: the ring, the promised points, the result and the saved best.
+- Rounds that wrap up or run over, on each day: the words, the figures, what screen readers are told, and that Fast-forward stops on the call's step.
+- That two tries on Thursday which differ only in their calls have the same page, the same strokes on every canvas and the same notes, frame by frame, until the first call. After it, that the presenter and the map's deadline say the right words on the right steps.
 - The page's other figures and words, the keys, mouse and touch, interrupted holds, taps and what drops them, late presses, double clicks, losing the focus, pausing and each key during it, fast-forward, slow motion and stalls. After every event in these tests, two `tested claim`s in play.stet check that no hold or waiting tap goes on during a pause or a fast-forward.
-- The layout, through a win and a loss on Monday, at about eighty sizes: common ones, the smallest, and those on each side of a change of layout. That's with the fonts of the machine that runs the tests. Where a larger font leaves the panel's words too little room, they scroll.
+- The layout, through a win and a loss on Monday and with Friday's longest words about running over, at about eighty sizes: common ones, the smallest, and those on each side of a change of layout. A Thursday that runs over twice is followed at the common and smallest ones. That's with the fonts of the machine that runs the tests. Where a larger font leaves the panel's words too little room, they scroll.
 - Saving, including from two tabs at once, over unreadable records, and with the storage full.
-- The pictures, by reading back pixels: the map's marks, grid, star bands and deadline, the close-up's paths, the shape in its corner, the clock, and the watchers at the table and in the corridor.
+- The pictures, by reading back pixels: the map's marks, including the next call and the gray diamond, its grid, star bands and deadline, the close-up's paths, the shape in its corner, the clock, and the watchers at the table and in the corridor.
 - That the map's geometry leaves out no corner, on its line or beside it.
-- That every meeting says "never" until it's adjusted, and that three stars can be had in it. Both are tried from every place where it can start.
-- Each day's length and pace.
-- That a bounce reaches the speakers, that a better width has a higher notch, which way each tune goes, and that muting stops the notes. Start and Resume wake audio that the browser has suspended, and the game plays without it.
+- That every meeting says "never" until it's adjusted, and that three stars can be had in it, however long it runs. Both are tried from every place where it can start.
+- Each day's length, pace and overruns.
+- That a bounce reaches the speakers, that a better width has a higher notch, which way each tune goes, that each call has its own, and that muting stops the notes. Start and Resume wake audio that the browser has suspended, and the game plays without it.
 - That the words of the room and the map stay inside their canvases on a small phone, through one round on each day.
 
 The rest of the artwork, and whether anything covers a word, was only looked at. Nobody has listened to the sounds.
