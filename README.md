@@ -119,7 +119,7 @@ The rest:
 The proofs stop at the page. They don't say that a key reaches the game, that a view shows the value that was worked out, or that a mark is drawn in the right place.
 
 - A whole round on each of the five days, and one with a second adjustment, against figures from a separate model: the ring, the promised points, the result and the saved best.
-- Rounds that wrap up or run over, on each day: the words, the figures, what screen readers are told, and that Fast-forward stops on the call's step.
+- Rounds that wrap up or run over, from Tuesday to Friday: the words, the figures, what screen readers are told, and that Fast-forward stops on the call's step.
 - That two tries on Thursday which differ only in their calls have the same page, the same strokes on every canvas and the same notes, frame by frame, until the first call. After it, that the presenter and the map's deadline say the right words on the right steps.
 - The page's other figures and words, the keys, mouse and touch, interrupted holds, taps and what drops them, late presses, double clicks, losing the focus, pausing and each key during it, fast-forward, slow motion and stalls. After every event in these tests, two `tested claim`s in play.stet check that no hold or waiting tap goes on during a pause or a fast-forward.
 - The layout, through a win and a loss on Monday and with Friday's longest words about running over, at about eighty sizes: common ones, the smallest, and those on each side of a change of layout. A Thursday that runs over twice is followed at the common and smallest ones. That's with the fonts of the machine that runs the tests. Where a larger font leaves the panel's words too little room, they scroll.
