@@ -2,7 +2,7 @@
 
 Everyone in a dull meeting is secretly watching a screensaver. Narrow its window so that the shape strikes a corner as late as possible before the meeting ends.
 
-**Hold** the big button or Space to slide the window's right edge inward. **Release** to lock the width and get a forecast, or **tap** to narrow it by one. The map under the room unfolds the bouncing path into one straight line, with later to the right. A gold diamond is a corner, a gray one is a corner that's too late, a pink dot is a near miss, and a white ring is where one more nudge would put the corner. F fast-forwards, P pauses and M mutes.
+**Hold** the big button or Space to slide the window's right edge inward. **Release** to lock the width and get a forecast, or **tap** to narrow it by one. The map under the room unfolds the bouncing path into one straight line, with later to the right. A gold diamond is a corner, a gray one is a corner that's too late, a pink dot is a near miss, and the white rings are where the corner would be at each of the next three widths. F fast-forwards, P pauses and M mutes.
 
 There are five meetings, each booked for longer than the last and with a quicker edge. From Tuesday on they may run over, which can make a safe corner an early one. The browser remembers your best in each, however long that try ran.
 
@@ -32,10 +32,9 @@ Where the brief is silent:
 - When a notch and a near miss share a step, only the notch sounds.
 - The edge waits while the shape is in its way, so a wall can't be brought to the shape. It stops at a width of 36.
 - An adjustment is spent when the edge first moves.
-- A press that's let go before the edge has moved is a tap. It counts as a hold that's let go just after that first move, which comes within four steps. So it narrows by exactly one, for one adjustment, and brings the ring's corner. Until then the page looks as it does during a hold. A new press in that time carries on the same hold.
+- A press that's let go before the edge has moved is a tap. It counts as a hold that's let go just after that first move, which comes within four steps. So it narrows by exactly one, for one adjustment, and brings the corner of that width's ring. Until then the page looks as it does during a hold. A new press in that time carries on the same hold.
 - Before its first move, a tap or a hold is dropped, and is free, if the game is paused, the round ends or the browser cancels the touch. A canceled touch that was carrying on a tap drops the tap too, since they're one hold.
 - Every forecast that's shown is exact, and the width never changes after it without a new press.
-- The white ring is for the edge's very next move, by a press now or by the hold that's under way. A later press may have a different corner, and the ring moves to show it. It makes no allowance for reaction time.
 - The shape bounces before the meeting starts, so each try begins somewhere else.
 - In the half second after Start or Resume, a click or a touch on the big button counts only if it outlasts that time, so a double click is free. Keys work at once.
 - For a second after a round ends, Space and the result's buttons do nothing, so that a late press can't dismiss it.
@@ -44,6 +43,14 @@ Where the brief is silent:
 - Two tabs that save in the same instant may lose one result.
 - On any screen of at least 360 by 550 upright, or 640 by 330 sideways, the room, the map, the forecast, the figures and the buttons are all in view at once, and so are the lobby's words and the result. Only the close-up may have to be scrolled to, and Start and Resume scroll back from it. Nothing overlaps or scrolls sideways, and the big button stays put, apart from sinking a little while it's held.
 - Buttons are at least 40 pixels each way.
+
+The rings:
+
+- Each of the three widths just below the current one has a white ring. It marks the step on which the corner comes for a player who presses now, or goes on holding, and lets go when the panel shows that width. A later press may have different corners, and the rings move to show them. They make no allowance for reaction time.
+- A width has no ring if its corner is too late or never comes, or if the hold can't get there, because the round would end first or the width is under 36. The others still have theirs. So there are none in the lobby, at the result or once the last adjustment is let go, and they stay through a pause.
+- Each ring is labeled with its width. Widths whose corners come on the same step share a ring, whose label lists them widest first, as in "78, 77, 76".
+- The labels are in one row under the line, in the same order as their rings, and a short line joins each to its own. They move sideways only to clear each other or the map's edge. Each has a dark backing, so that the deadline and the next call's line pass behind it.
+- A ring on the gold diamond's own step is drawn larger, round the diamond, so that both can be seen.
 
 Running over:
 
@@ -57,19 +64,21 @@ Running over:
 
 - Monday's end is final from the start. On the other days the presenter makes a call at the end of the step that leaves a sixth of the meeting's current length, unless a corner comes on that step.
 - "Let's wrap up." makes the end final. "One more thing…" is an overrun, after which there's another call, unless it was the day's last.
-- The number of overruns is the remainder when the shape's steps in this try's lobby are divided by four, capped at the day's most.
-- Steps left, the clock, the map, its star bands, the forecast and the ring go by the end as it stands, and follow an overrun on its very step.
+- The number of overruns is the remainder when the shape's steps in this try's lobby are divided by four, capped at the day's most. Those steps also set where the shape starts, so a memorized starting place can hint at a day's overruns.
+- Steps left, the clock, the map, its star bands, the forecast and the rings go by the end as it stands, and follow an overrun on its very step.
 - Stars go by the length when the corner comes, so an overrun can lower a promised corner's stars, but never its points. A corner that was too late may come in time, and then pays as usual.
 - A call leaves the shape, the width, the watchers and the adjustments alone, and a hold or a waiting tap carries on through it. It switches Fast-forward off on its very step, and its sound replaces any other on that step.
 - The lobby says, under Start, how often the day may run over and by how many seconds. Until the end is final, the forecast adds "May run over", even during a hold, and the map reads "DUE TO END" and marks the next call.
 - The presenter, the panel and screen readers give a call for 48 steps, counting its own, or until the round ends. In the panel it takes the place of the heading "Forecast". "Running over by 240 steps" is what that call added, and the result's "Ran 480 steps over" is the total.
-- On any day, a corner that's too late has a gray diamond: in its place if its middle is on the map, and otherwise at the right edge with an arrow. The legend explains it and the ring on every screen.
+- On any day, a corner that's too late has a gray diamond: in its place if its middle is on the map, and otherwise at the right edge with an arrow. The legend explains it and the rings on every screen.
 
 These must always hold:
 
 - Until a call is made, no figure, word, mark or sound depends on which it will be.
 - The end moves only at a call, only later, and never once it's final. Three stars can be earned only after it's final.
 - If the width is left alone, a corner that was promised in time comes on its step and pays its points, whatever is called.
+- The rings only show. They have no effect on the round or its points.
+- Every ring's label is whole and inside the map, and overlaps no other words, on every screen that's promised above. No ring or label hides the gold diamond.
 
 ## What's proved
 
