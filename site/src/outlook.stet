@@ -4,7 +4,7 @@ import ./forecast { no_corner_is_overlooked, steps_to_corner }
 import ./game { Game }
 import ./near_miss { watchers_along }
 import ./orbit { after }
-import ./promises { begun, held_until_it_moves, locked, pressed, waited }
+import ./promises { begun, held_until, locked, pressed, waited }
 
 // The numbers are steps from now.
 pub type Forecast = in_time(Int) | too_late(Int) | no_corner
@@ -63,10 +63,12 @@ pub fn left_alone(game: Game) -> Game {
   later
 }
 
-// The step of the meeting on which the corner would come, if the edge made one more move as soon as
-// it could. It's none if the edge can't move, or if that corner wouldn't be in time.
-pub fn corner_after_next_notch(game: Game) -> Int? {
-  spec nudged = held_until_it_moves(pressed(game.as_it_stands()))
+// The step of the meeting on which the corner would come, if the button were held from now until
+// the window had this width. It's none if it never would, or if that corner wouldn't be in time.
+pub fn corner_at_width(game: Game, width: Int) -> Int? {
+  require width < game.shape.window_width()
+
+  spec nudged = held_until(pressed(game.as_it_stands()), width)
   claim if nudged is some(narrower) and forecast_for(narrower) is :in_time(steps) {
     result == narrower.step + steps
   } else {
@@ -80,11 +82,11 @@ pub fn corner_after_next_notch(game: Game) -> Int? {
   later.press()
   while later.is_held() and not later.is_narrowest() {
     decreases later.final_length() - later.step
-    invariant later.shape.window_width() == game.shape.window_width()
-    invariant identical(held_until_it_moves(later), nudged)
+    invariant later.shape.window_width() > width
+    invariant identical(held_until(later, width), nudged)
 
     later.advance()
-    if later.shape.window_width() < game.shape.window_width() {
+    if later.shape.window_width() == width {
       :in_time(steps) = forecast_for(later) else return none
       return later.step + steps
     }
@@ -116,7 +118,7 @@ pub data Outlook { ending: Game, next_notch: Int?, too_late: Int? }
 pub fn Outlook.new(game: Game) -> Outlook {
   Outlook {
     ending: left_alone(game),
-    next_notch: corner_after_next_notch(game),
+    next_notch: corner_at_width(game, game.shape.window_width() - 1),
     too_late: late_corner(game),
   }
 }

@@ -7,6 +7,10 @@ fn monday_held_until(step: Int) -> Game {
   game
 }
 
+fn corner_after_next_notch(game: Game) -> Int? {
+  corner_at_width(game, game.shape.window_width() - 1)
+}
+
 expect forecast_for(monday_held_until(8)) == :in_time(345)
 expect forecast_for(monday_held_until(24)) == :no_corner
 expect forecast_for(monday_held_until(40)) == :too_late(1015)
@@ -25,6 +29,39 @@ test "the next notch's corner is the one that the notch then brings" {
     is_kept = ending.phase == :cornered and not game.is_over()
     expect promised == (if is_kept { some(ending.step) } else { none })
   }
+}
+
+// What a player gets who really holds until the panel shows this width, and then sits it out.
+pub fn corner_by_playing(from: Game, width: Int) -> Int? {
+  var game = copy from
+  game.press()
+  while game.is_held() and game.shape.window_width() > width { game.advance() }
+  if game.shape.window_width() != width { return none }
+  game.release()
+  run_until(edit game, from.length())
+  if game.phase == :cornered and game.step <= from.length() { game.step } else { none }
+}
+
+test "a narrower width's corner is the one that holding until that width then brings" {
+  set_time_limit(120s)
+  var game = started(each(Meeting.all), lobby: each(0, 3))
+  run_until(edit game, each(24, 600))
+  game.press()
+  while not game.is_over() {
+    for width in game.shape.window_width() - 3..game.shape.window_width() {
+      expect corner_at_width(game, width) == corner_by_playing(game, width)
+    }
+
+    run_until(edit game, game.step + 11)
+  }
+}
+
+test "a width has no corner if the hold would strike one on the way there" {
+  var game = started(:monday)
+  hold_until(edit game, 8)
+  run_until(edit game, 351)
+  expect forecast_for(game) == :in_time(2)
+  expect [64, 63, 62].all(width => corner_at_width(game, width) is none)
 }
 
 test "there's no next notch once the adjustments are spent" {

@@ -44,25 +44,23 @@ pub spec fn waited(game: Game, steps: Int) -> Game {
 // Unlike the steps left, this counts the overruns that haven't been called yet.
 spec fn steps_to_come(game: Game) -> Int { game.final_length() - game.step }
 
-// The game just after the edge's next move. It's none if there's no hold, or the round ends first.
-pub spec fn held_until_it_moves(game: Game) -> Game? {
+// The game just after the edge has come in to this width. It's none if the hold never gets there.
+pub spec fn held_until(game: Game, width: Int) -> Game? {
   decreases steps_to_come(game)
-  claim if game.is_narrowest() { result is none }
-  claim if result is some(nudged) {
+  claim if game.is_narrowest() and width < game.shape.window_width() { result is none }
+  claim if result is some(nudged) and width < game.shape.window_width() {
     nudged.phase == :running
-      and nudged.shape.window_width() == game.shape.window_width() - 1
+      and nudged.shape.window_width() == width
       and nudged.step > game.step
       and nudged.final_length() == game.final_length()
   }
 
   if not game.is_held() { return none }
   next = stepped(game)
-  if next.shape.window_width() != game.shape.window_width() {
-    next
-  } else {
-    held_until_it_moves(next)
-  }
+  if next.shape.window_width() == width { next } else { held_until(next, width) }
 }
+
+spec fn held_until_it_moves(game: Game) -> Game? { held_until(game, game.shape.window_width() - 1) }
 
 // The player locks the width, and does nothing for the rest of the meeting's time.
 spec fn sat_out(game: Game) -> Game { waited(locked(game), steps_to_come(game)) }
@@ -147,21 +145,21 @@ proof fn waiting_keeps_pace(plain: Game, real: Game, steps: Int) {
   }
 }
 
-proof fn holding_keeps_pace(plain: Game, real: Game) {
-  require keeps_pace(plain, real)
+proof fn holding_keeps_pace(plain: Game, real: Game, width: Int) {
+  require keeps_pace(plain, real) and width < plain.shape.window_width()
   decreases steps_to_come(plain)
-  claim if held_until_it_moves(plain) is some(nudged) {
-    held_until_it_moves(real) is some(twin)
+  claim if held_until(plain, width) is some(nudged) {
+    held_until(real, width) is some(twin)
       and (twin.step, twin.shape) == (nudged.step, nudged.shape)
       and nudged.length() == plain.length()
-  } else if held_until_it_moves(real) is some(twin) {
+  } else if held_until(real, width) is some(twin) {
     twin.step >= plain.length()
   }
 
   if plain.is_held() {
     pace_is_kept_to_the_end(plain, real)
-    if keeps_pace(stepped(plain), stepped(real)) {
-      holding_keeps_pace(stepped(plain), stepped(real))
+    if keeps_pace(stepped(plain), stepped(real)) and stepped(plain).shape.window_width() > width {
+      holding_keeps_pace(stepped(plain), stepped(real), width)
     }
   }
 }
@@ -212,7 +210,7 @@ pub proof fn the_ring_is_right(game: Game) {
     ring is none
   }
 
-  holding_keeps_pace(pressed(game.as_it_stands()), pressed(game))
+  holding_keeps_pace(pressed(game.as_it_stands()), pressed(game), game.shape.window_width() - 1)
   if held_until_it_moves(pressed(game)) is some(nudged) {
     a_corner_comes_if_the_meeting_lasts(nudged)
   }
