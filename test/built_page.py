@@ -150,7 +150,7 @@ def every_word_lands_inside_its_canvas():
                 page.play(2)
                 if page.run("document.querySelector('#hold') == null"):
                     break
-        expected = {"next width", "MEETING ENDS", "DUE TO END", "NEXT CALL", "CORNER!", "+4 watching"}
+        expected = {"61", "MEETING ENDS", "DUE TO END", "NEXT CALL", "CORNER!", "+4 watching"}
         assert expected <= set(page.run("[...painted]"))
         cut_off = page.run("[...cut_off]")
         assert cut_off == [], cut_off

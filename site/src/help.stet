@@ -26,7 +26,8 @@ pub view Help() {
       <li>
         <b class="teal">"The map"</b>
         " mirrors the window in each wall, so the bouncing path becomes one straight line. "
-        "Every dot is a corner. The white ring shows where one more nudge would put the hit."
+        "Every dot is a corner. The white rings show where the hit would come at each of the next three widths: "
+        "hold now, and let go at the width on a ring's label. Widths can share a ring, and one with no corner in time has none."
       </li>
       <li>
         <b class="pink">"Near misses"</b>

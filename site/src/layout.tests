@@ -48,8 +48,8 @@ fn faults_at(tab: BrowserTab, width: Int, height: Int) -> List<Text> {
       tab.bounding_boxes(css("button")).all(box => min(box.width, box.height) >= 40.0),
     ),
 
-    // The map needs this much to keep its deadline, its ring's label and its stars apart.
-    ("small picture", tab.bounding_boxes(css("canvas")).all(box => box.height >= 106.0)),
+    // The map needs this much to keep its deadline, its rings' labels and its stars apart.
+    ("small picture", tab.bounding_boxes(css("canvas")).all(box => box.height >= 108.0)),
   ]
 
   checks.filter(check => not check.1).map(check => "{width} by {height}: {check.0}")

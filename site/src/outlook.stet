@@ -5,6 +5,7 @@ import ./game { Game }
 import ./near_miss { watchers_along }
 import ./orbit { after }
 import ./promises { begun, held_until, locked, pressed, waited }
+import ./rings { Ring, rings_for }
 
 // The numbers are steps from now.
 pub type Forecast = in_time(Int) | too_late(Int) | no_corner
@@ -113,12 +114,8 @@ fn late_corner(game: Game) -> Int? {
 }
 
 // All that the map marks on its line.
-pub data Outlook { ending: Game, next_notch: Int?, too_late: Int? }
+pub data Outlook { ending: Game, rings: List<Ring>, too_late: Int? }
 
 pub fn Outlook.new(game: Game) -> Outlook {
-  Outlook {
-    ending: left_alone(game),
-    next_notch: corner_at_width(game, game.shape.window_width() - 1),
-    too_late: late_corner(game),
-  }
+  Outlook { ending: left_alone(game), rings: rings_for(game), too_late: late_corner(game) }
 }

@@ -146,8 +146,9 @@ test "the ring and the map don't give a call away, and follow an overrun on its 
 
   // The hold's next move comes after the call, on step 1,003, and brings a corner on step 1,284.
   expect Outlook(twins[0]) == Outlook(twins[1])
-  expect (Outlook(twins[1]).next_notch, Outlook(twins[1]).ending.step) == (none, 1200)
+  expect Outlook(twins[1]).rings.is_empty() and Outlook(twins[1]).ending.step == 1200
   for edit game in twins { game.advance() }
   expect twins.map(corner_after_next_notch) == [none, some(1284)]
+  expect twins.map(game => Outlook(game).rings.any(ring => ring.step == 1284)) == [false, true]
   expect twins.map(game => left_alone(game).step) == [1200, 1440]
 }

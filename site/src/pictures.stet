@@ -41,7 +41,7 @@ pub view UnfoldedMap() {
         " near miss"
         <span class="wide-only">", and the watchers it draws"</span>
       </span>
-      <span><b>"○"</b> " where the corner would be, one narrower"</span>
+      <span><b>"○"</b> " corner at that width"</span>
     </figcaption>
     <div class="picture">
       <canvas

@@ -1,7 +1,9 @@
 // These read pixels back from the canvases, at places that are worked out by hand.
 import test_tabs { BrowserTab, css, wait }
 import ./pixels { gold, in_room, on_map, pink, teal, time_gone, time_left }
-import ./player { figure, hold_until_left, start_monday, start_on, wait_until_left }
+import ./player {
+  figure, hold_until_left, open_game, report, start_monday, start_on, wait_until_left,
+}
 
 with test_tabs
 
@@ -22,6 +24,53 @@ test "the ring shows where the next width puts the corner, and then the corner i
   hold_until_left(tab, 712)
   expect on_map(tab, 353) == gold and on_map(tab, 100) == teal and on_map(tab, 450) != teal
   expect tab.name_of(css("#map")) == "The line meets a corner on step 353 of 720."
+}
+
+fn has_ring(tab: BrowserTab, step: Int, length: Int) -> Bool {
+  color = on_map(tab, step, length, above: 11.0)
+  min(color.r, color.b) > 150
+}
+
+test "three widths each have a ring, and holding until the third brings its corner" {
+  set_time_limit(120s)
+  tab = start_on("thursday")
+  wait_until_left(tab, 1200 - 24)
+  hold_until_left(tab, 1200 - 170)
+  wait_until_left(tab, 1200 - 404)
+  expect [1074, 1004, 1109].all(step => has_ring(tab, step, 1200))
+  expect not has_ring(tab, 940, 1200)
+  hold_until_left(tab, 1200 - 430)
+  expect report(tab)[0] == "Corner in 679 steps" and tab.count(css(".report .earned")) == 3
+  expect report(tab)[2] == "That pays 14,417 points, with 13 watching."
+  expect on_map(tab, 1109, 1200) == gold
+}
+
+test "the rings stay through a pause, and leave the whole gold diamond in view" {
+  set_time_limit(120s)
+  tab = start_on("wednesday")
+  wait_until_left(tab, 1080 - 24)
+  hold_until_left(tab, 1080 - 103)
+  wait_until_left(tab, 1080 - 400)
+  tab.press("p")
+  for (width, height) in [(360, 550), (640, 330), (1280, 720)] {
+    tab.resize(width, height)
+    wait(200ms)
+    expect has_ring(tab, 913, 1080) and has_ring(tab, 484, 1080)
+
+    // On the small maps, the ring on step 484 reaches step 522.
+    expect [-14.0, 0.0, 14.0].all(above => on_map(tab, 550, 1080, above: above) == gold)
+    if width < 1280 { expect on_map(tab, 522, 1080) == gold }
+  }
+
+  expect tab.name_of(css("#map")) == "The line meets a corner on step 550 of 1080."
+}
+
+test "the legend and the rules explain the rings" {
+  set_time_limit(120s)
+  tab = open_game()
+  expect tab.texts(css(".map figcaption > span")).last() == "○ corner at that width"
+  tab.click("How to play")
+  expect tab.has_text(css(".help"), "where the hit would come at each of the next three widths")
 }
 
 test "the close-up's line goes straight on through the wall, where the real path turns" {
@@ -122,7 +171,7 @@ test "on a small phone, the label of a ring at the buzzer isn't cut off" {
   // The ring is on step 717, and nothing but its label is light at this height.
   box = tab.bounding_box(css("#map"))
   rows = List.filled_by(10, row => (box.height - 24.0) / 2.0 + 30.0 + F64(row))
-  for (from_right, has_letters) in [([45.0, 40.0, 35.0], true), ([2.5, 1.5, 0.5], false)] {
+  for (from_right, has_letters) in [([28.0, 25.0, 20.0], true), ([2.5, 1.5, 0.5], false)] {
     spots = rows.flat_map(y => from_right.map(x => (box.width - x, y)))
     expect spots.any(((x, y)) => tab.color_at(css("#map"), x, y).r > 150) == has_letters
   }

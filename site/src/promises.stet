@@ -199,11 +199,16 @@ spec fn corner_by(ended: Game, end: Int) -> Int? {
   if ended.phase == :cornered and ended.step <= end { ended.step } else { none }
 }
 
+// The step of the ring that has this width in its label.
+spec fn ring_of(game: Game, width: Int) -> Int? {
+  Outlook(game).rings.first_where(ring => ring.widths.has(width))?.step
+}
+
 // A player who presses now, or goes on holding, and lets go on the edge's next move, gets a corner
 // on the ring's step. If there's no ring, then either the edge can't move or that brings no corner
 // by the end as it stands.
 pub proof fn the_ring_is_right(game: Game) {
-  spec ring = Outlook(game).next_notch
+  spec ring = ring_of(game, game.shape.window_width() - 1)
   claim if held_until_it_moves(pressed(game)) is some(nudged) {
     ring == corner_by(sat_out(nudged), game.length())
   } else {
@@ -305,7 +310,7 @@ pub proof fn every_tap_counts(game: Game) {
   require game.edge == :pressed
 
   spec width = game.shape.window_width()
-  spec ring = Outlook(game).next_notch
+  spec ring = ring_of(game, game.shape.window_width() - 1)
   spec soon = waited(released(game), 4)
   spec ended = waited(soon, steps_to_come(game))
   claim ended.is_over()

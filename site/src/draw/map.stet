@@ -1,14 +1,16 @@
 // The unfolded map of the whole meeting. It's turned so that the shape's line lies level, which
 // makes it a timeline too: further right is later.
 import ../game { Game }
+import ../label_row { Slot, spread }
 import ../meeting { Stars, first_step_for }
 import ../near_miss { NearMiss }
 import ../outlook { Outlook }
+import ../rings { Ring }
 import ../unfolded { Corner, tiles_along }
 import ./colors
 import ./frame { Frame }
 import ./logo { draw_logo, logo_color }
-import ./pen { Pen, Point }
+import ./pen { Pen, Point, whole_pixels }
 
 const left_margin = 20.0
 const ruler_height = 24.0
@@ -18,6 +20,12 @@ const end_share = 0.93
 
 // How many steps off the line the map reaches, on each side.
 const reach = 100
+
+// The rings' labels are in a row of their own, which even the lowest map has room for over its
+// ruler. A label gets this many pixels of it for each width that it lists.
+const labels_below_line = 28.0
+const label_height = 14.0
+const pixels_per_width = 24
 
 data Layout { size: Point, line_y: F64, step_width: F64 }
 
@@ -56,7 +64,7 @@ pub fn draw_map(pen: Pen, frame: Frame, outlook: Outlook) {
     draw_near_miss(pen, layout, miss, miss.step <= game.step)
   }
 
-  if outlook.next_notch is some(step) { draw_next_notch(pen, layout.on_line(F64(step))) }
+  draw_rings(pen, layout, outlook.rings)
   if outlook.ending.phase == :cornered { draw_hit(pen, finish) }
   draw_logo(pen, here, Point(2.2, 2.2), logo_color(game.shape))
 
@@ -137,12 +145,27 @@ fn draw_near_miss(pen: Pen, layout: Layout, miss: NearMiss, is_past: Bool) {
   })
 }
 
-fn draw_next_notch(pen: Pen, at: Point) {
-  pen.ring(at, 11, colors.text, width: 2.0)
-  pen.line([at + Point(0, 12), at + Point(0, 26)], colors.text)
+fn draw_rings(pen: Pen, layout: Layout, rings: [Ring]) {
+  wanted = rings.map(ring => {
+    width = pixels_per_width * ring.widths.size
+    Slot { left: whole_pixels(layout.on_line(F64(ring.step)).x) - width / 2, width }
+  })
 
-  // A small map hasn't room for half of the label after the meeting's end.
-  pen.label("next width", Point(min(at.x, pen.size.x - 40.0), at.y + 35.0), 11, colors.text)
+  for i, slot in spread(wanted, whole_pixels(pen.size.x)) {
+    at = layout.on_line(F64(rings[i].step))
+    label_top = Point(F64(slot.left) + F64(slot.width) / 2.0, at.y + labels_below_line)
+    pen.ring(at, 11, colors.text, width: 2.0)
+    pen.line([at + Point(0, 12), label_top], colors.text, width: 1.5)
+    draw_ring_label(pen, rings[i].label(), label_top, F64(slot.width - 2))
+  }
+}
+
+// The backing hides the lines that cross the row, and a wide font is squeezed to stay on it.
+fn draw_ring_label(pen: Pen, text: Str, top: Point, width: F64) {
+  (corner, size) = (top - Point(width / 2.0, 0), Point(width, label_height))
+  pen.box(corner, size, colors.muted, radius: 4.0)
+  pen.box(corner + Point(1, 1), size - Point(2, 2), colors.night, radius: 3.0)
+  pen.label(text, top + Point(0, label_height / 2.0 + 0.5), 11, colors.text, max_width: width - 4.0)
 }
 
 fn draw_hit(pen: Pen, at: Point) {

@@ -32,7 +32,7 @@ pub fn keep_painting(canvas: HTMLCanvasElement, paint: fn(Pen)) {
   }
 }
 
-fn whole_pixels(length: F64) -> Int { length.round().to_int_clamped(0, 8192) }
+pub fn whole_pixels(length: F64) -> Int { length.round().to_int_clamped(0, 8192) }
 
 // Draws with the origin moved and the axes scaled. A negative scale mirrors.
 pub fn Pen.placed(self, origin: Point, scale: Point, draw: fn()) {
@@ -118,11 +118,12 @@ pub fn Pen.label(
   size: F64,
   color: Str,
   align: CanvasTextAlign = :center,
+  max_width: F64? = none,
 ) {
   @context.font = "700 {size}px ui-rounded, 'Segoe UI', Helvetica, Arial, sans-serif"
   @context.text_align = align
   @context.fill_style = color
-  @context.fill_text(text, at.x, at.y)
+  @context.fill_text(text, at.x, at.y, max_width: max_width)
 }
 
 fn Pen.trace(self, points: [Point]) {
