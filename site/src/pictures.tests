@@ -65,6 +65,18 @@ test "the rings stay through a pause, and leave the whole gold diamond in view" 
   expect tab.name_of(css("#map")) == "The line meets a corner on step 550 of 1080."
 }
 
+test "a ring on the gold diamond's step goes round it" {
+  set_time_limit(120s)
+  tab = start_on("wednesday")
+  wait_until_left(tab, 1080 - 24)
+  hold_until_left(tab, 1080 - 258)
+
+  // Widths 61 and 58 both have their corner on step 1,012.
+  expect on_map(tab, 1012, 1080, above: 16.0) == gold
+  expect on_map(tab, 1012, 1080, above: 20.0).b > 200
+  expect on_map(tab, 1012, 1080, above: 24.0).b < 150
+}
+
 test "the legend and the rules explain the rings" {
   set_time_limit(120s)
   tab = open_game()

@@ -64,8 +64,9 @@ pub fn draw_map(pen: Pen, frame: Frame, outlook: Outlook) {
     draw_near_miss(pen, layout, miss, miss.step <= game.step)
   }
 
-  draw_rings(pen, layout, outlook.rings)
-  if outlook.ending.phase == :cornered { draw_hit(pen, finish) }
+  hit = if outlook.ending.phase == :cornered { some(outlook.ending.step) } else { none }
+  draw_rings(pen, layout, outlook.rings, hit)
+  if hit is not none { draw_hit(pen, finish) }
   draw_logo(pen, here, Point(2.2, 2.2), logo_color(game.shape))
 
   // On a phone the shape would cover this, in the meeting's last steps.
@@ -145,7 +146,8 @@ fn draw_near_miss(pen: Pen, layout: Layout, miss: NearMiss, is_past: Bool) {
   })
 }
 
-fn draw_rings(pen: Pen, layout: Layout, rings: [Ring]) {
+// `hit` is the step of the gold diamond, which is drawn over the rings.
+fn draw_rings(pen: Pen, layout: Layout, rings: [Ring], hit: Int?) {
   wanted = rings.map(ring => {
     width = pixels_per_width * ring.widths.size
     Slot { left: whole_pixels(layout.on_line(F64(ring.step)).x) - width / 2, width }
@@ -154,8 +156,11 @@ fn draw_rings(pen: Pen, layout: Layout, rings: [Ring]) {
   for i, slot in spread(wanted, whole_pixels(pen.size.x)) {
     at = layout.on_line(F64(rings[i].step))
     label_top = Point(F64(slot.left) + F64(slot.width) / 2.0, at.y + labels_below_line)
-    pen.ring(at, 11, colors.text, width: 2.0)
-    pen.line([at + Point(0, 12), label_top], colors.text, width: 1.5)
+
+    // The diamond would cover a ring of the usual size on its own step, so that one goes round it.
+    radius = if rings[i].step == hit { 20.0 } else { 11.0 }
+    pen.ring(at, radius, colors.text, width: 2.0)
+    pen.line([at + Point(0, radius + 1.0), label_top], colors.text, width: 1.5)
     draw_ring_label(pen, rings[i].label(), label_top, F64(slot.width - 2))
   }
 }
