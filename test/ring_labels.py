@@ -1,0 +1,142 @@
+#!/usr/bin/env -S python3 -B
+"""Reads the rings and their labels back from the built site's map, which page tests can't do."""
+import itertools
+import math
+
+from chromium import open_page
+
+# The last is the lowest map that's wide enough to label its near misses.
+SCREENS = [(360, 550), (640, 330), (1280, 720), (639, 550)]
+
+# `map_after(ms)` runs one frame, and gives what it painted on the map. A box is its left, top,
+# right and bottom.
+SURVEYOR = """
+{
+  const pen = CanvasRenderingContext2D.prototype
+  let map, path = {}
+
+  // Nobody sees these frames, so these calls are noted and not carried out.
+  for (const name of ['moveTo', 'rect', 'ellipse', 'clip', 'fillRect']) pen[name] = () => {}
+  const watch = (name, note) => pen[name] = function (...args) {
+    if (map && this.canvas.id == 'map') note.apply(this, args)
+  }
+  watch('beginPath', () => path = { points: [] })
+  watch('lineTo', (x, y) => path.points.push([x, y]))
+  watch('arc', (x, y, radius) => path.ring = { x, y, radius })
+  watch('roundRect', (x, y, width, height) => path.box = [x, y, x + width, y + height])
+  watch('stroke', () => path.ring ? map.rings.push(path.ring) : map.lines.push(path.points))
+  watch('fill', function () {
+    if (this.fillStyle == '#9aa5c7') map.backings.push(path.box)
+    if (this.fillStyle == '#ffd166' && path.points.length == 4) {
+      const [top, right, bottom, left] = path.points
+      map.diamond = [left[0], top[1], right[0], bottom[1]]
+    }
+  })
+  watch('fillText', function (text, x, y) {
+    const ink = this.measureText(text)
+    const box = [
+      { x: x - ink.actualBoundingBoxLeft, y: y - ink.actualBoundingBoxAscent },
+      { x: x + ink.actualBoundingBoxRight, y: y + ink.actualBoundingBoxDescent },
+    ].map(corner => this.getTransform().transformPoint(corner)).flatMap(at => [at.x, at.y])
+    map[/^\\d/.test(text) ? 'labels' : 'words'].push({ text, box })
+  })
+  window.map_after = async ms => {
+    const { clientWidth: width, clientHeight: height } = document.querySelector('#map')
+    map = { width, height, rings: [], lines: [], backings: [], labels: [], words: [], diamond: null }
+    await run_frames(1, ms)
+    return map
+  }
+  window.steps_left = () => Number(document.querySelector('#steps-left').textContent.replace(',', ''))
+  window.play_until_left = async steps => {
+    while (steps_left() > steps) await map_after(steps_left() - steps > 4 ? 100 : 20)
+  }
+  window.maps_to_the_end = async () => {
+    const maps = []
+    while (document.querySelector('#hold')) if ((await map_after(100)).rings.length) maps.push(map)
+    return maps
+  }
+}
+"""
+
+
+def resize(page, width, height):
+    page.call(
+        "Emulation.setDeviceMetricsOverride",
+        width=width, height=height, deviceScaleFactor=1, mobile=False,
+    )
+    page.wait_for(f"innerWidth == {width} && innerHeight == {height}")
+
+
+def overlap(one, other):
+    return one[0] < other[2] and other[0] < one[2] and one[1] < other[3] and other[1] < one[3]
+
+
+def is_inside(box, outer):
+    return outer[0] <= box[0] and outer[1] <= box[1] and box[2] <= outer[2] and box[3] <= outer[3]
+
+
+def labeled_rings(seen):
+    """Checks that the labels can be read, and follows each one's line up to its ring."""
+    assert len(seen["rings"]) == len(seen["labels"]) == len(seen["backings"]), seen
+    others = [words["box"] for words in seen["words"]] + ([seen["diamond"]] if seen["diamond"] else [])
+    assert not any(overlap(*pair) for pair in itertools.combinations(seen["backings"], 2)), seen
+    found = []
+    for label in sorted(seen["labels"], key=lambda label: label["box"]):
+        [backing] = [box for box in seen["backings"] if is_inside(label["box"], box)]
+        assert is_inside(backing, [0, 0, seen["width"], seen["height"]]), seen
+        assert not any(overlap(backing, box) for box in others), seen
+        top = ((backing[0] + backing[2]) / 2, backing[1])
+        [start] = [line[0] for line in seen["lines"] if math.dist(line[-1], top) < 0.5]
+        [ring] = [r for r in seen["rings"] if math.dist(start, (r["x"], r["y"] + r["radius"])) < 1.5]
+        found.append((label["text"], ring["x"]))
+
+    # The labels are in their rings' order, so their lines don't cross.
+    assert all(one[1] < other[1] for one, other in itertools.pairwise(found)), seen
+    return found
+
+
+def each_label_is_joined_to_the_ring_on_its_step():
+    with open_page(SURVEYOR) as page:
+        for day, length, release, look, expected in [
+            ("wednesday", 1080, None, 24, [("79", 451)]),
+            ("wednesday", 1080, 67, 168, [("74", 616), ("75", 748), ("76", 1012)]),
+            ("thursday", 1200, 100, 720, [("78, 77, 76", 794)]),
+            ("thursday", 1200, 170, 404, [("70", 1004), ("71", 1074), ("69", 1109)]),
+            ("wednesday", 1080, 103, 400, [("72, 71", 484), ("73", 913)]),
+        ]:
+            page.start(day)
+            if release:
+                page.run(f"play_until_left({length - 24})")
+                page.key_down(" ")
+                page.run(f"play_until_left({length - release})")
+                page.key_up(" ")
+            page.run(f"play_until_left({length - look})")
+            page.press("p")
+            page.wait_for_button("Resume")
+            for screen in SCREENS:
+                resize(page, *screen)
+                seen = page.run("map_after(20)")
+                step_width = (seen["width"] * 0.93 - 20) / length
+                found = [(text, round((x - 20) / step_width)) for text, x in labeled_rings(seen)]
+                assert found == expected, (day, screen, found)
+
+
+def every_label_can_be_read_through_a_hold_and_after_it():
+    with open_page(SURVEYOR) as page:
+        for screen, day in itertools.product(SCREENS, ["monday", "tuesday", "wednesday", "thursday", "friday"]):
+            resize(page, *screen)
+            page.start(day)
+            page.play(1)
+            page.key_down(" ")
+            maps = [page.run("map_after(100)") for _ in range(90)]
+            page.key_up(" ")
+            maps += page.run("maps_to_the_end()")
+            assert sum(len(labeled_rings(seen)) for seen in maps) > 50, (day, screen)
+
+
+for check in [
+    each_label_is_joined_to_the_ring_on_its_step,
+    every_label_can_be_read_through_a_hold_and_after_it,
+]:
+    print(check.__name__, flush=True)
+    check()
