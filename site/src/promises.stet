@@ -4,7 +4,8 @@ import ./forecast { no_corner_is_overlooked, steps_to_corner }
 import ./game { Game }
 import ./near_miss { watchers_along }
 import ./orbit { after }
-import ./outlook { Outlook, forecast_for }
+import ./outlook { Outlook, corner_at_width, forecast_for }
+import ./rings { marks }
 
 pub spec fn begun(game: Game) -> Game {
   var later = game
@@ -51,6 +52,7 @@ pub spec fn held_until(game: Game, width: Int) -> Game? {
   claim if result is some(nudged) and width < game.shape.window_width() {
     nudged.phase == :running
       and nudged.shape.window_width() == width
+      and nudged.edge is :locked | :sliding(_)
       and nudged.step > game.step
       and nudged.final_length() == game.final_length()
   }
@@ -199,26 +201,36 @@ spec fn corner_by(ended: Game, end: Int) -> Int? {
   if ended.phase == :cornered and ended.step <= end { ended.step } else { none }
 }
 
-// The step of the ring that has this width in its label.
-spec fn ring_of(game: Game, width: Int) -> Int? {
-  Outlook(game).rings.first_where(ring => ring.widths.has(width))?.step
+// The corner that a player gets by the end as it stands, who presses now, or goes on holding, and
+// lets go when the window has this width. There's none if the hold never gets there.
+spec fn corner_for_holding(game: Game, width: Int) -> Int? {
+  nudged = try held_until(pressed(game), width)
+  corner_by(sat_out(released(nudged)), game.length())
 }
 
-// A player who presses now, or goes on holding, and lets go on the edge's next move, gets a corner
-// on the ring's step. If there's no ring, then either the edge can't move or that brings no corner
-// by the end as it stands.
-pub proof fn the_ring_is_right(game: Game) {
-  spec ring = ring_of(game, game.shape.window_width() - 1)
-  claim if held_until_it_moves(pressed(game)) is some(nudged) {
-    ring == corner_by(sat_out(nudged), game.length())
-  } else {
-    ring is none
-  }
+proof fn looking_ahead_is_exact(game: Game, width: Int) {
+  require game.shape.window_width() - 3 <= width < game.shape.window_width()
+  claim corner_at_width(game, width) == corner_for_holding(game, width)
 
-  holding_keeps_pace(pressed(game.as_it_stands()), pressed(game), game.shape.window_width() - 1)
-  if held_until_it_moves(pressed(game)) is some(nudged) {
+  holding_keeps_pace(pressed(game.as_it_stands()), pressed(game), width)
+  if held_until(pressed(game), width) is some(nudged) {
     a_corner_comes_if_the_meeting_lasts(nudged)
   }
+}
+
+// A ring lists a width just when that's one of the next three, and holding until then brings a
+// corner on the ring's step.
+pub proof fn the_rings_are_right(game: Game, width: Int, step: Int) {
+  spec is_next = game.shape.window_width() - 3 <= width < game.shape.window_width()
+  claim marks(Outlook(game).rings, width, step)
+    == (is_next and corner_for_holding(game, width) == step)
+
+  // No ring tempts a player with a corner that has gone by or is too late, or that can't be had.
+  claim if marks(Outlook(game).rings, width, step) {
+    game.step < step <= game.length() and width >= 36 and (game.is_held() or game.can_press())
+  }
+
+  if is_next { looking_ahead_is_exact(game, width) }
 }
 
 // Two rounds that differ only in the calls to come. No file but game.stet can tell them apart,
@@ -305,22 +317,23 @@ proof fn a_tap_is_a_short_hold(game: Game) {
 }
 
 // However soon an accepted press is let go, it narrows by one within four steps, costs one
-// adjustment and brings the ring's corner. Only the round's end can stop that, and then it's free.
-pub proof fn every_tap_counts(game: Game) {
+// adjustment and brings the corner of that width's ring. Only the round's end can stop that, and
+// then it's free. `step` is any step that the ring might be on.
+pub proof fn every_tap_counts(game: Game, step: Int) {
   require game.edge == :pressed
 
   spec width = game.shape.window_width()
-  spec ring = ring_of(game, game.shape.window_width() - 1)
+  spec has_ring = marks(Outlook(game).rings, width - 1, step)
   spec soon = waited(released(game), 4)
   spec ended = waited(soon, steps_to_come(game))
   claim ended.is_over()
   claim not soon.is_held() and soon.shape.window_width() == ended.shape.window_width()
   claim if ended.shape.window_width() == width {
-    soon.is_over() and ended.adjustments_left == game.adjustments_left and ring is none
+    soon.is_over() and ended.adjustments_left == game.adjustments_left and not has_ring
   } else {
     ended.shape.window_width() == width - 1
       and ended.adjustments_left == game.adjustments_left - 1
-      and ring == corner_by(ended, game.length())
+      and has_ring == (corner_by(ended, game.length()) == step)
   }
 
   steps = steps_to_clear(game)
@@ -330,7 +343,7 @@ pub proof fn every_tap_counts(game: Game) {
   a_forecast_stands(settled, 4 - steps)
   waits_add_up(settled, 4 - steps, steps_to_come(game))
   a_forecast_stands(settled, steps_to_come(game) + 4 - steps)
-  the_ring_is_right(game)
+  the_rings_are_right(game, width - 1, step)
   if held_until_it_moves(game) is some(nudged) {
     a_corner_comes_if_the_meeting_lasts(nudged)
     an_ending_is_final(settled, steps_to_come(nudged), steps_to_come(game) + 4 - steps)
