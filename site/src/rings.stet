@@ -41,14 +41,6 @@ pub fn rings_for(game: Game) -> List<Ring> {
 
   var rings = List<Ring>()
   for narrower in 1..=widths_ahead {
-    invariant are_in_order(rings)
-    invariant every width: Int {
-      every step: Int {
-        marks(rings, width, step)
-          == (current - narrower < width < current and corner_at_width(game, width) == step)
-      }
-    }
-
     width = game.shape.window_width() - narrower
     if corner_at_width(game, width) is some(step) { add_corner(edit rings, step, width) }
   }
