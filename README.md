@@ -49,7 +49,7 @@ The rings:
 - Each of the three widths just below the current one has a white ring. It marks the step on which the corner comes for a player who presses now, or goes on holding, and lets go when the panel shows that width. A later press may have different corners, and the rings move to show them. They make no allowance for reaction time.
 - A width has no ring if its corner is too late or never comes, or if the hold can't get there, because the round would end first or the width is under 36. The others still have theirs. So there are none in the lobby, at the result or once the last adjustment is let go, and they stay through a pause.
 - Each ring is labeled with its width. Widths whose corners come on the same step share a ring, whose label lists them widest first, as in "78, 77, 76".
-- The labels are in one row under the line, in the same order as their rings, and a short line joins each to its own. They move sideways only to clear each other or the map's edge. Each has a dark backing, so that the deadline and the next call's line pass behind it.
+- The labels are in one row under the line, in the same order as their rings, and a short line joins each to its own. They move sideways only when they'd meet each other or the map's edge. Each has a dark backing, so that the deadline and the next call's line pass behind it.
 - A ring on the gold diamond's own step is drawn larger, round the diamond, so that both can be seen.
 
 Running over:
@@ -92,8 +92,9 @@ What the player is promised, at any moment of any round (promises.stet):
 
 - Lock the width and wait, and a promised corner comes on its step, with just the points, watchers and near misses that were promised, whatever is called. Only an overrun can change its stars, and only by lowering them. With no corner promised and no overrun, the meeting ends just as the map showed.
 - A corner that's too late comes on its step, and pays as usual, just if the meeting runs over that far.
-- Press now, or go on holding, and let go after the edge's next move, and the corner comes on the white ring's step. With no ring, either the edge can't move or that move brings no corner by the end as it stands. It makes no difference when you let go, until the edge moves again.
-- Let go of an accepted press before the edge has moved, and within four steps the window is narrower by exactly one, for one adjustment, and stays so. The corner comes on the ring's step, and with no ring there's none by the end as it stands. If the round ends before that move, the tap is free.
+- Press now, or go on holding, and let go at a width that a ring lists, and the corner comes on that ring's step, whatever is called. Only the next three widths are listed. If one of them isn't, either the hold can't get there or it brings no corner by the end as it stands. It makes no difference when you let go, until the edge moves again.
+- No ring is on a step that has gone by or is too late, or lists a width under 36, and there are none unless a hold is under way or a press would be accepted.
+- Let go of an accepted press before the edge has moved, and within four steps the window is narrower by exactly one, for one adjustment, and stays so. The corner comes on the step of that width's ring, and if it has no ring there's none by the end as it stands. If the round ends before that move, the tap is free.
 - Once there's no hold or waiting tap, only a new press can change the width or spend an adjustment. That the page gives its forecast only then is tested.
 
 The round (game.stet, near_miss.stet and meeting.stet):
@@ -104,19 +105,21 @@ The round (game.stet, near_miss.stet and meeting.stet):
 - The width changes only during a hold or a waiting tap, only inward and by one at a time, and the edge never moves onto the shape. A hold that moves it spends just one of three adjustments, and any other hold is free.
 - A press is accepted whenever the meeting is running, the button is up, an adjustment is left and the width is over 36. The edge then moves on the next step and at the meeting's pace, waits only for the shape, and stops at 36.
 - Each meeting is booked for longer than the one before, and has a quicker edge.
-- Taking a step, and working out the steps to the corner, the ending and the ring, always finish and never panic.
+- Taking a step, and working out the steps to the corner, the ending and the rings, always finish and never panic.
 
 Running over (game.stet and promises.stet):
 
 - There's a call just when a step leaves a sixth of the current length, the end isn't final and no corner comes. It's an overrun until there have been as many as the lobby's steps decide, and then a wrap-up. A meeting with no corner has just that many.
 - The end moves only at an overrun, later by the day's amount, and never once it's final. It's final from the start on Monday, and otherwise from a wrap-up or the day's last overrun. Three stars are earned only once it's final.
 - What's said above of the shape, the edge, the watchers and the adjustments holds on a call's step too.
-- Two rounds that differ only in the calls to come have the same forecast, the same corner, ring and near misses for the map, and the same choice of sound. Whatever the player does, they go on differing in nothing else until a call is made. Only game.stet can read what decides the calls. That the page shows the same for both is tested.
+- Two rounds that differ only in the calls to come have the same forecast, the same corner, rings and near misses for the map, and the same choice of sound. Whatever the player does, they go on differing in nothing else until a call is made. Only game.stet can read what decides the calls. That the page shows the same for both is tested.
 - A call stays the one to announce for 48 steps, unless the round ends.
 
 The rest:
 
 - The map is given a late corner's step just when the round isn't won or going to be, and the shape has a corner to come (outlook.stet).
+- The map is given its rings from left to right, never two on one step, and each with its widths widest first (rings.stet).
+- The places that are worked out for a row of labels keep their order and their widths, and never overlap. They're inside the row if it's as wide as they are together, and if all of them have room where they're wanted, none moves (label_row.stet). That the map's labels are painted in those places, and clear its other words, is tested.
 - A corner that the map's geometry puts on the line ahead is one that the shape strikes (unfolded.stet).
 - Recording a result keeps the higher points and the higher stars, and leaves the other meetings' records alone (records.stet).
 - The fanfare is chosen just for a corner, and the groan just for an ending without one. A call's step gets that call's sound. Otherwise, a notch's sound is chosen by the stars that its width would earn as the end stands. A near miss on any other step gets the gasp (cues.stet).
@@ -128,12 +131,13 @@ The rest:
 The proofs stop at the page. They don't say that a key reaches the game, that a view shows the value that was worked out, or that a mark is drawn in the right place.
 
 - A whole round on each of the five days, and one with a second adjustment, against figures from a separate model: the ring, the promised points, the result and the saved best.
+- The rings' labels, read back from what the built map paints, at 360 by 550, 640 by 330, 1280 by 720 and 639 by 550. In five chosen moments, each has the right words and a line to the ring on the right step. In those and through a round on each day, each is on its backing and inside the map, and clears the other labels, the other words and the gold diamond. At the other sizes, the layout's tests check only that the map has the height that the row needs.
 - Rounds that wrap up or run over, from Tuesday to Friday: the words, the figures, what screen readers are told, and that Fast-forward stops on the call's step.
 - That two tries on Thursday which differ only in their calls have the same page, the same strokes on every canvas and the same notes, frame by frame, until the first call. After it, that the presenter and the map's deadline say the right words on the right steps.
 - The page's other figures and words, the keys, mouse and touch, interrupted holds, taps and what drops them, late presses, double clicks, losing the focus, pausing and each key during it, fast-forward, slow motion and stalls. After every event in these tests, two `tested claim`s in play.stet check that no hold or waiting tap goes on during a pause or a fast-forward.
 - The layout, through a win and a loss on Monday and with Friday's longest words about running over, at about eighty sizes: common ones, the smallest, and those on each side of a change of layout. A Thursday that runs over twice is followed at the common and smallest ones. That's with the fonts of the machine that runs the tests. Where a larger font leaves the panel's words too little room, they scroll.
 - Saving, including from two tabs at once, over unreadable records, and with the storage full.
-- The pictures, by reading back pixels: the map's marks, including the next call and the gray diamond, its grid, star bands and deadline, the close-up's paths, the shape in its corner, the clock, and the watchers at the table and in the corridor.
+- The pictures, by reading back pixels: the map's marks, including the rings, the next call and the gray diamond, its grid, star bands and deadline, the close-up's paths, the shape in its corner, the clock, and the watchers at the table and in the corridor.
 - That the map's geometry leaves out no corner, on its line or beside it.
 - That every meeting says "never" until it's adjusted, and that three stars can be had in it, however long it runs. Both are tried from every place where it can start.
 - Each day's length, pace and overruns.
@@ -150,7 +154,7 @@ It's all in site/src, apart from the checks on the built site, which are in test
 
 | | |
 |-|-|
-| The rules, with no vars or views | bounce, forecast, orbit, meeting, near_miss, game, outlook, promises, unfolded, records, cues |
+| The rules, with no vars or views | bounce, forecast, orbit, meeting, near_miss, game, outlook, rings, label_row, promises, unfolded, records, cues |
 | The state | play, sound |
 | The views | app, panel, controls, pictures, week, stars, help |
 | The painting of the three canvases | draw/ |
