@@ -82,59 +82,65 @@ These must always hold:
 
 ## What's proved
 
-The shape and its forecast:
+The proofs are about the game's rules, and stop at the page. That a key, a click or a touch reaches the game, that the page shows what was worked out, and that a result is saved, are only tested.
 
-- The shape moves one unit on each axis at each step, and turns just when it reaches a wall. It's in a corner just when it touches two walls (bounce.stet). It moves like that until the round ends, whether the edge is locked, waiting or moving (game.stet).
-- The forecast names the first step on which the shape will be in a corner, and says never only if there's no such step, however far off. That holds for every position and heading, in any window with 2 to 100 units of travel each way (forecast.stet, against the step-by-step account in orbit.stet).
-- If the width is left alone, the meeting ends in a corner on the very step that was forecast. If the forecast was too late or never, there's no corner by the end as it stands (outlook.stet).
+So a "press" or a "release" below is one that has reached the game. The page ignores a press during a pause, and a pause or a canceled touch drops a waiting tap. It also holds back a click or a touch until half a second after Start or Resume, and by then the rings may have moved ([REVIEWS.md](REVIEWS.md)).
+
+"In time" means by the meeting's end as it stands, without any overruns that are still to be called.
+
+The shape and its forecast (bounce.stet, forecast.stet, outlook.stet and game.stet):
+
+- Until the round ends, the shape moves one unit on each axis at each step, and turns just when it reaches a wall, whatever the edge is doing. It's in a corner just when it touches two walls.
+- The forecast gives the exact steps to the first corner, and says never only if there's none, however far off. That holds for every position and heading, in any window with 2 to 100 units of travel each way.
+- If the forecast is too late or never, and the width is left alone, no corner comes in time.
 
 What the player is promised, at any moment of any round (promises.stet):
 
-- Lock the width and wait, and a promised corner comes on its step, with just the points, watchers and near misses that were promised, whatever is called. Only an overrun can change its stars, and only by lowering them. With no corner promised and no overrun, the meeting ends just as the map showed.
-- A corner that's too late comes on its step, and pays as usual, just if the meeting runs over that far.
-- Press now, or go on holding, and let go at a width that a ring lists, and the corner comes on that ring's step, whatever is called. Only the next three widths are listed. If one of them isn't, either the hold can't get there or it brings no corner by the end as it stands. It makes no difference when you let go, until the edge moves again.
-- No ring is on a step that has gone by or is too late, or lists a width under 36, and there are none unless a hold is under way or a press would be accepted.
-- Let go of an accepted press before the edge has moved, and within four steps the window is narrower by exactly one, for one adjustment, and stays so. The corner comes on the step of that width's ring, and if it has no ring there's none by the end as it stands. If the round ends before that move, the tap is free.
-- Once there's no hold or waiting tap, only a new press can change the width or spend an adjustment. That the page gives its forecast only then is tested.
+- Lock the width and wait, and a promised corner comes on its step, with the promised points, watchers and near misses, whatever is called. Only an overrun can change its stars, and only by lowering them.
+- With no corner promised and no overrun, the meeting ends as the map showed.
+- A corner that's too late comes on its step, and pays as usual, if the meeting runs over that far. Otherwise it pays nothing.
+- Press now, or go on holding, and let go at a ring's width, and the corner comes on that ring's step, whatever is called. You can let go at any time before the edge moves again.
+- Each of the next three widths has a ring, unless the hold can't get there or it brings no corner in time. No other width has one.
+- No ring is on a step that has gone by or is too late, or is for a width under 36. There are none unless you're holding or could start a hold.
+- A tap narrows the window by exactly one, within four steps, for one adjustment. It brings the corner of that width's ring, and with no ring it brings none in time. If the round ends before the edge moves, the tap is free.
+- Once a hold or a tap is over, only a new press can change the width or spend an adjustment.
 
 The round (game.stet, near_miss.stet and meeting.stet):
 
-- The first corner ends it. There are points just when it ended in a corner, which can't be after the meeting's last step. They're the watchers times the step.
-- It has no stars without a corner. A corner earns one, two with at most a quarter of the meeting's length at that moment to spare, or three with at most a tenth.
-- It starts with one watcher. Hitting a wall with the other 1, 2, 3 or 4 steps ahead, at the width that the step began with, adds 4, 3, 2 or 1, and nothing else changes the count.
-- The width changes only during a hold or a waiting tap, only inward and by one at a time, and the edge never moves onto the shape. A hold that moves it spends just one of three adjustments, and any other hold is free.
-- A press is accepted whenever the meeting is running, the button is up, an adjustment is left and the width is over 36. The edge then moves on the next step and at the meeting's pace, waits only for the shape, and stops at 36.
+- The first corner ends it, and pays the watchers times the step. Nothing else pays, and no corner counts after the meeting's last step.
+- A corner earns one star, two with at most a quarter of the meeting's current length to spare, or three with at most a tenth. There are no stars without one.
+- It starts with one watcher. Hitting a wall with the other 1, 2, 3 or 4 steps ahead adds 4, 3, 2 or 1, going by the width that the step began with. Nothing else changes the count.
+- The edge moves only for a hold or a tap, only inward and by one at a time, and never onto the shape. A hold that moves it spends one of the three adjustments, and any other hold is free.
+- A press starts a hold whenever the meeting is running, the button is up, an adjustment is left and the width is over 36. The edge then moves on the next step and at the meeting's pace, waits only for the shape, and stops at 36.
 - Each meeting is booked for longer than the one before, and has a quicker edge.
-- Taking a step, and working out the steps to the corner, the ending and the rings, always finish and never panic.
+- Taking a step, and working out the forecast, the ending and the rings, can't hang or crash.
 
 Running over (game.stet and promises.stet):
 
-- There's a call just when a step leaves a sixth of the current length, the end isn't final and no corner comes. It's an overrun until there have been as many as the lobby's steps decide, and then a wrap-up. A meeting with no corner has just that many.
+- A call comes just when a sixth of the current length is left, unless the end is final or a corner comes on that step. It's an overrun until there have been as many as the lobby's steps decide, and then a wrap-up.
 - The end moves only at an overrun, later by the day's amount, and never once it's final. It's final from the start on Monday, and otherwise from a wrap-up or the day's last overrun. Three stars are earned only once it's final.
-- What's said above of the shape, the edge, the watchers and the adjustments holds on a call's step too.
-- Two rounds that differ only in the calls to come have the same forecast, the same corner, rings and near misses for the map, and the same choice of sound. Whatever the player does, they go on differing in nothing else until a call is made. Only game.stet can read what decides the calls. That the page shows the same for both is tested.
-- A call stays the one to announce for 48 steps, unless the round ends.
+- A call changes none of the rules above for the shape, the edge, the watchers and the adjustments.
+- The forecast, the map's corner, rings and near misses, and the choice of sound never look at the calls to come. If two rounds differ only in those calls, and are played alike, they stay alike until a call is made.
+- That doesn't make the calls a secret, since the lobby's steps decide both them and where the shape starts. On Tuesday and Friday a player can work them out exactly, from the forecast's steps to spare ([REVIEWS.md](REVIEWS.md)).
 
-The rest:
+What's worked out for the pictures, the sounds and the records:
 
-- The map is given a late corner's step just when the round isn't won or going to be, and the shape has a corner to come (outlook.stet).
-- The map is given its rings from left to right, never two on one step, and each with its widths widest first (rings.stet).
-- The places that are worked out for a row of labels keep their order and their widths, and never overlap. They're inside the row if it's as wide as they are together, and if all of them have room where they're wanted, none moves (label_row.stet). That the map's labels are painted in those places, and clear its other words, is tested.
-- A corner that the map's geometry puts on the line ahead is one that the shape strikes (unfolded.stet).
-- Recording a result keeps the higher points and the higher stars, and leaves the other meetings' records alone (records.stet).
-- The fanfare is chosen just for a corner, and the groan just for an ending without one. A call's step gets that call's sound. Otherwise, a notch's sound is chosen by the stars that its width would earn as the end stands. A near miss on any other step gets the gasp (cues.stet).
-- A near miss stays the one to call out for 30 steps, unless another comes or the round ends (draw/frame.stet).
+- A corner is marked as too late just when the round isn't won or going to be, and the shape has a corner to come (outlook.stet).
+- The rings are listed from left to right, never two on one step, and each with its widths widest first (rings.stet).
+- The places for the rings' labels keep their order and never overlap. They stay inside their row if it's wide enough for them all, and none moves if all have room (label_row.stet). That the labels clear the map's other words and the gold diamond is only tested.
+- A corner that the map's grid puts on the line ahead is one that the shape would strike at this width (unfolded.stet).
+- Recording a result keeps the higher points and the higher stars, and leaves the other days' records alone (records.stet).
+- The fanfare is just for a corner, and the groan just for an ending without one. On any other step, a call's sound comes first, then a notch's, and then a near miss's gasp. A notch's sound goes by the stars that its width would earn as the end stands (cues.stet).
+- A call is announced for 48 steps, and a near miss for 30 unless another comes. Both stop when the round ends (game.stet and draw/frame.stet).
 - The right figures go into the window's title, the near miss's callout, the labels of the map's dots and the corridor's "AND N MORE" (draw/). These four claims rest on Stet's experimental model of a page, and don't say that the words can be seen.
 
 ## What's only tested
-
-The proofs stop at the page. They don't say that a key reaches the game, that a view shows the value that was worked out, or that a mark is drawn in the right place.
 
 - A whole round on each of the five days, and one with a second adjustment, against figures from a separate model: the ring, the promised points, the result and the saved best.
 - The rings' labels, read back from what the built map paints, at 360 by 550, 640 by 330, 1280 by 720 and 639 by 550. In five chosen moments, each has the right words and a line to the ring on the right step. In those and through a round on each day, each is on its backing and inside the map, and clears the other labels, the other words and the gold diamond. At the other sizes, the layout's tests check only that the map has the height that the row needs.
 - Rounds that wrap up or run over, from Tuesday to Friday: the words, the figures, what screen readers are told, and that Fast-forward stops on the call's step.
 - That two tries on Thursday which differ only in their calls have the same page, the same strokes on every canvas and the same notes, frame by frame, until the first call. After it, that the presenter and the map's deadline say the right words on the right steps.
-- The page's other figures and words, the keys, mouse and touch, interrupted holds, taps and what drops them, late presses, double clicks, losing the focus, pausing and each key during it, fast-forward, slow motion and stalls. After every event in these tests, two `tested claim`s in play.stet check that no hold or waiting tap goes on during a pause or a fast-forward.
+- The page's other figures and words, that it gives no forecast during a hold or a waiting tap, the keys, mouse and touch, interrupted holds, taps and what drops them, late presses, double clicks, losing the focus, pausing and each key during it, fast-forward, slow motion and stalls. After every event in these tests, two `tested claim`s in play.stet check that no hold or waiting tap goes on during a pause or a fast-forward.
 - The layout, through a win and a loss on Monday and with Friday's longest words about running over, at about eighty sizes: common ones, the smallest, and those on each side of a change of layout. A Thursday that runs over twice is followed at the common and smallest ones. That's with the fonts of the machine that runs the tests. Where a larger font leaves the panel's words too little room, they scroll.
 - Saving, including from two tabs at once, over unreadable records, and with the storage full.
 - The pictures, by reading back pixels: the map's marks, including the rings, the next call and the gray diamond, its grid, star bands and deadline, the close-up's paths, the shape in its corner, the clock, and the watchers at the table and in the corridor.
