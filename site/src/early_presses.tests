@@ -1,32 +1,24 @@
 // Presses in the half second after Start or Resume, when a click may be half of a double click.
 import test_tabs { BrowserTab, css, wait }
-import ./player { Hand, figure, lift, push, report, start_on, wait_until_left }
+import ./game { Game }
+import ./player { Hand, figure, lift, open_game, push, report, start_on, wait_until_left }
 
 with test_tabs
 
-// From here on, a frame is at most one step even with Fast-forward on.
 fn thursday_paused_on_33(is_hurrying: Bool) -> BrowserTab {
   tab = start_on("thursday")
   wait_until_left(tab, 1200 - 33)
   if is_hurrying { tab.press("f") }
   tab.press("p")
-  tab.set_frame_rate(125)
   tab
 }
 
-fn watch_for(condition: fn() -> Bool) {
-  for _ in 0..400 {
-    if condition() { return }
-    wait(8ms)
-  }
-
-  panic("that never came")
-}
-
-fn hold_to_width(tab: BrowserTab, hand: Hand, width: Int) {
-  push(tab, hand)
-  tab.set_frame_rate(25)
-  watch_for(() => report(tab)[0] == "Width {width}")
+// The edge has to reach the width on the very step that leaves this many.
+fn let_go_at(tab: BrowserTab, hand: Hand, width: Int, steps_left: Int) {
+  wait_until_left(tab, steps_left + 1)
+  expect report(tab)[0] == "Width {width + 1}"
+  wait_until_left(tab, steps_left)
+  expect report(tab)[0] == "Width {width}"
   lift(tab, hand)
 }
 
@@ -34,26 +26,42 @@ fn is_hurrying(tab: BrowserTab) -> Bool { tab.attribute("Fast-forward", "aria-pr
 
 test "a hold just after Resume brings its ring's corner" {
   set_time_limit(240s)
-  hand = each(Hand.mouse, Hand.finger)
-  tab = thursday_paused_on_33(each(false, true))
+  (hand, was_hurrying) = (each(Hand.mouse, Hand.finger), each(false, true))
+  tab = thursday_paused_on_33(was_hurrying)
+
+  // At this rate, not even a hurried frame takes two steps.
+  if was_hurrying { tab.set_frame_rate(125) }
+  wait(100ms)
   tab.click("Resume")
-  watch_for(() => figure(tab, "steps-left") == 1200 - 39)
-  hold_to_width(tab, hand, 85)
+  for _ in 0..10 {
+    if figure(tab, "steps-left") > 1200 - 39 {
+      wait(if was_hurrying { 8ms } else { 40ms })
+    }
+  }
+
+  expect figure(tab, "steps-left") == 1200 - 39
+  push(tab, hand)
+  let_go_at(tab, hand, 85, 1200 - 50)
   expect report(tab) == [
     "Corner in 954 steps",
     "It lands with 196 steps to spare.",
     "That pays 11,044 points, with 11 watching.",
   ]
-  expect figure(tab, "steps-left") == 1200 - 50 and figure(tab, "adjustments") == 2
+  expect figure(tab, "adjustments") == 2
   expect tab.name_of(css(".report .stars")) == "2 of 3 stars" and not is_hurrying(tab)
 }
 
 test "a hold just after Start brings its ring's corner" {
   set_time_limit(240s)
+  hand = each(Hand.mouse, Hand.finger)
   tab = start_on("monday", lobby: 24)
   wait_until_left(tab, 720 - 4)
-  hold_to_width(tab, each(Hand.mouse, Hand.finger), 65)
+  push(tab, hand)
+  wait_until_left(tab, 720 - 5)
+  expect report(tab)[0] == "Width 65"
+  lift(tab, hand)
   expect tab.name_of(css("#map")) == "The line meets a corner on step 329 of 720."
+  tab.set_frame_rate(10)
   tab.press("f")
   wait(6s)
   expect report(tab)[0] == "3,619 points" and figure(tab, "steps-left") == 720 - 329
@@ -64,7 +72,6 @@ test "a double click on Resume is free, and so is a second touch that's canceled
   (hand, is_canceled) = each((Hand.mouse, false), (Hand.finger, false), (Hand.finger, true))
   was_hurrying = each(false, true)
   tab = thursday_paused_on_33(was_hurrying)
-  tab.set_frame_rate(25)
   push(tab, hand)
   lift(tab, hand)
   wait(150ms)
@@ -77,4 +84,113 @@ test "a double click on Resume is free, and so is a second touch that's canceled
 
   // The round has run for at least that last second.
   expect figure(tab, "steps-left") <= 1200 - 33 - (if was_hurrying { 120 } else { 24 })
+}
+
+// The page has to match the game's own rules, for a Thursday that's pressed on this step.
+fn finish_hold_from(tab: BrowserTab, hand: Hand, step: Int) {
+  var game = Game(:thursday)
+  game.start()
+  for _ in 0..step { game.advance() }
+  game.press()
+  while game.shape.window_width() > 85 { game.advance() }
+  let_go_at(tab, hand, 85, game.steps_left())
+  expect tab.is_visible("Hold to narrow") and not is_hurrying(tab)
+  expect figure(tab, "adjustments") == 2
+}
+
+type Cue = start | resume | resume_by_key | resume_hurrying
+
+fn set_thursday_going(tab: BrowserTab, cue: Cue) {
+  tab.click(css("#thursday"))
+  tab.click("Start the meeting")
+  if cue == :start { return }
+  wait(200ms)
+  if cue == :resume_hurrying { tab.press("f") }
+  tab.press("p")
+  if cue == :resume_by_key { tab.press("p") } else { tab.click("Resume") }
+}
+
+test "a hold begins on the step that it was pressed on, however soon that is" {
+  set_time_limit(10m)
+  hand = each(Hand.mouse, Hand.finger)
+  tab = open_game()
+  for cue in Cue.all {
+    for delay in [0ms, 250ms, 490ms, 510ms] {
+      set_thursday_going(tab, cue)
+      wait(delay)
+      step = 1200 - figure(tab, "steps-left")
+      push(tab, hand)
+      finish_hold_from(tab, hand, step)
+    }
+  }
+}
+
+test "the round never stands still past the half second, or once a short press is over" {
+  set_time_limit(240s)
+  hand = each(Hand.mouse, Hand.finger)
+  tab = open_game()
+  for (time_down, running_from) in [(100ms, 200ms), (900ms, 500ms)] {
+    set_thursday_going(tab, :start)
+    wait(100ms)
+    left = figure(tab, "steps-left")
+    push(tab, hand)
+    wait(time_down)
+    lift(tab, hand)
+    wait(running_from + 900ms - time_down)
+    expect left - figure(tab, "steps-left") >= 24
+  }
+}
+
+test "among several early presses, the hold belongs to the first that counts" {
+  set_time_limit(240s)
+  tab = open_game()
+
+  // `first` goes down before `second`, and whichever isn't the `holder` comes up early.
+  for (first, second, holder) in [
+    (Hand.mouse, Hand.finger, Hand.mouse),
+    (Hand.mouse, Hand.finger, Hand.finger),
+    (Hand.finger, Hand.space, Hand.finger),
+    (Hand.finger, Hand.space, Hand.space),
+  ] {
+    set_thursday_going(tab, :resume)
+    step = 1200 - figure(tab, "steps-left")
+    for hand in [first, second] {
+      push(tab, hand)
+      wait(100ms)
+    }
+
+    lift(tab, if holder == first { second } else { first })
+    finish_hold_from(tab, holder, step)
+  }
+}
+
+test "an early click during a key's hold is ignored, even if it outlasts the hold" {
+  set_time_limit(120s)
+  tab = start_on("thursday")
+  for hand in [Hand.space, Hand.mouse] {
+    push(tab, hand)
+    wait(100ms)
+  }
+
+  lift(tab, :space)
+  wait(1s)
+  expect tab.is_visible("Hold to narrow") and figure(tab, "adjustments") == 2
+}
+
+test "a pause or another day drops an early press that's still down" {
+  set_time_limit(120s)
+  tab = start_on("thursday")
+  push(tab, :finger)
+  wait(100ms)
+  if each(false, true) {
+    for _ in 0..2 { tab.press("p") }
+  } else {
+    set_thursday_going(tab, :start)
+  }
+
+  left = figure(tab, "steps-left")
+  wait(400ms)
+  expect left - figure(tab, "steps-left") >= 9
+  wait(600ms)
+  expect tab.is_visible("Hold to narrow") and figure(tab, "adjustments") == 3
 }
