@@ -89,40 +89,18 @@ fn hold_label() -> Str {
   if game.is_narrowest() { "It won't go narrower" } else { "Hold to narrow" }
 }
 
-const double_click_time = 500ms
-
-// This appears just where Start or Resume was clicked. So a pointer that comes down at once may be
-// the rest of a double click, and counts only if it's still down when that time is up.
 view HoldButton() {
-  var is_new = true
-  var early_pointers: List<Int> = []
-
-  task sit_out_double_click {
-    await sleep(double_click_time)
-    @is_new = false
-    if @early_pointers.first() is some(id) { play.press(:pointer(id)) }
-  }
-
-  fn take_hold(id: Int) {
-    if @is_new { @early_pointers.push(id) } else { play.press(:pointer(id)) }
-  }
-
-  fn let_go(id: Int, is_canceled: Bool = false) {
-    @early_pointers.retain(other => other != id)
-    if is_canceled { play.cancel(:pointer(id)) } else { play.release(:pointer(id)) }
-  }
-
   <button
     id="hold"
     class="primary big"
     class.held={play.current.is_held()}
     autofocus
     aria-disabled={not play.current.is_held() and not play.current.can_press()}
-    on.pointerdown={if event.button == 0 { take_hold(event.id) }}
+    on.pointerdown={if event.button == 0 { play.press(:pointer(event.id)) }}
     // With a handler for moves, the button hears of a release even outside its edges.
     on.pointermove={}
-    on.pointerup={let_go(event.id)}
-    on.pointercancel={let_go(event.id, is_canceled: true)}
+    on.pointerup={play.release(:pointer(event.id))}
+    on.pointercancel={play.cancel(:pointer(event.id))}
     on.contextmenu={event.prevent_default()}
     on.keydown.enter={hold_with(event)}
   >
