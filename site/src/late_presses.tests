@@ -1,7 +1,8 @@
 // Presses that were meant for the round, and are still down when its result can be dismissed.
-import test_tabs { BrowserTab, css, wait }
+import test_tabs { BoundingBox, BrowserTab, css, wait }
 import ./player {
-  Hand, hurry_until_left, lift, push, report, start_monday, tap_with_left, wait_until_left,
+  Hand, hurry_until_left, lift, open_game, push, report, start_monday, tap_with_left,
+  wait_until_left,
 }
 
 with test_tabs
@@ -34,4 +35,83 @@ test "a press in the result's first second doesn't dismiss it, however late it's
   lift(tab, hand)
   expect tab.texts(css(".report h2"))
     == [if is_won { "Budget review · 40 seconds" } else { "Quick stand-up · 30 seconds" }]
+}
+
+// A key goes to whatever has the focus.
+fn push_at(tab: BrowserTab, hand: Hand, place: BoundingBox) {
+  (x, y) = (place.x + place.width / 2.0, place.y + place.height / 2.0)
+  match hand {
+    :space | :enter => tab.key_down(hand.name)
+    :mouse => {
+      tab.point_at(css("main"), x, y)
+      tab.pointer_down()
+    }
+    :finger => tab.finger_down(css("main"), x, y)
+  }
+}
+
+type Start = in_the_round | at_once | at_the_last_moment
+
+fn expect_result_outlasts(tab: BrowserTab, hand: Hand, target: Str, start: Start) {
+  tab.click(css("#monday"))
+  tab.click("Start the meeting")
+  play_to_the_brink(tab, true)
+  place = tab.bounding_box(target)
+  tab.focus(target)
+  if start == :in_the_round { push_at(tab, hand, place) }
+  wait_until_left(tab, 367)
+  if start == :at_once { push_at(tab, hand, place) }
+  wait(880ms)
+  if start == :at_the_last_moment { push_at(tab, hand, place) }
+  wait(320ms)
+
+  // A press that's in good time doesn't let an earlier one through.
+  if start == :at_once {
+    if hand == :finger { tab.click(css("#room")) }
+    tab.press("shift")
+  }
+
+  lift(tab, hand)
+  expect report(tab)[0] == "3,883 points"
+}
+
+// Each of these is where the result has a button that leaves it.
+const ways_out: List<Text> = ["Hold to narrow", "Pause", css("#friday")]
+
+test "no click or touch that began in the round or the second after it dismisses the result" {
+  set_time_limit(10m)
+  (hand, start) = (each(Hand.mouse, Hand.finger), each(Start.all))
+  tab = open_game()
+  for target in ways_out { expect_result_outlasts(tab, hand, target, start) }
+}
+
+test "no key that went down in the round or the second after it dismisses the result" {
+  set_time_limit(10m)
+  hand = each(Hand.space, Hand.enter)
+  tab = open_game()
+  expect_result_outlasts(tab, hand, "Hold to narrow", :in_the_round)
+  for target in ways_out {
+    expect_result_outlasts(tab, hand, target, :at_the_last_moment)
+  }
+}
+
+test "once the result is a second old, any hand works any of its ways out" {
+  set_time_limit(10m)
+  hand = each(Hand.all)
+  tab = open_game()
+  for (target, heading) in [
+    ("Next meeting", "Budget review · 40 seconds"),
+    ("Try again", "Quick stand-up · 30 seconds"),
+    (css("#friday"), "All hands · 60 seconds"),
+  ] {
+    tab.click(css("#monday"))
+    tab.click("Start the meeting")
+    play_to_the_brink(tab, true)
+    wait_until_left(tab, 367)
+    wait(1080ms)
+    tab.focus(target)
+    push_at(tab, hand, tab.bounding_box(target))
+    lift(tab, hand)
+    expect tab.texts(css(".report h2")) == [heading]
+  }
 }
