@@ -19,25 +19,8 @@ fn play_to_the_brink(tab: BrowserTab, is_won: Bool) {
   }
 }
 
-test "a press in the result's first second doesn't dismiss it, however late it's let go" {
-  set_time_limit(10m)
-  (hand, is_won) = (each(Hand.mouse, Hand.finger), each(true, false))
-  (down, up) = each((200ms, 1200ms), (850ms, 1100ms))
-  tab = start_monday()
-  play_to_the_brink(tab, is_won)
-  wait_until_left(tab, if is_won { 367 } else { 0 })
-  wait(down)
-  push(tab, hand)
-  wait(up - down)
-  lift(tab, hand)
-  expect report(tab)[0] == if is_won { "3,883 points" } else { "No corner, no points" }
-  push(tab, hand)
-  lift(tab, hand)
-  expect tab.texts(css(".report h2"))
-    == [if is_won { "Budget review · 40 seconds" } else { "Quick stand-up · 30 seconds" }]
-}
-
-// A key goes to whatever has the focus.
+// A pointer goes by its place, since a test that hovers over a button waits until it's enabled. A
+// key goes to whatever has the focus.
 fn push_at(tab: BrowserTab, hand: Hand, place: BoundingBox) {
   (x, y) = (place.x + place.width / 2.0, place.y + place.height / 2.0)
   match hand {
@@ -48,6 +31,26 @@ fn push_at(tab: BrowserTab, hand: Hand, place: BoundingBox) {
     }
     :finger => tab.finger_down(css("main"), x, y)
   }
+}
+
+test "a press in the result's first second doesn't dismiss it, however late it's let go" {
+  set_time_limit(10m)
+  (hand, is_won) = (each(Hand.mouse, Hand.finger), each(true, false))
+  (down, up) = each((200ms, 1200ms), (850ms, 1100ms))
+  tab = start_monday()
+  play_to_the_brink(tab, is_won)
+  big_button = tab.bounding_box(css(".big"))
+  wait_until_left(tab, if is_won { 367 } else { 0 })
+  wait(down)
+  expect tab.is_disabled(css(".big"))
+  push_at(tab, hand, big_button)
+  wait(up - down)
+  lift(tab, hand)
+  expect report(tab)[0] == if is_won { "3,883 points" } else { "No corner, no points" }
+  push(tab, hand)
+  lift(tab, hand)
+  expect tab.texts(css(".report h2"))
+    == [if is_won { "Budget review · 40 seconds" } else { "Quick stand-up · 30 seconds" }]
 }
 
 type Start = in_the_round | at_once | at_the_last_moment
