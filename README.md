@@ -37,7 +37,7 @@ Where the brief is silent:
 - Every forecast that's shown is exact, and the width never changes after it without a new press.
 - The shape bounces before the meeting starts, so each try begins somewhere else.
 - In the half second after Start or Resume, a click or a touch on the big button counts only if it outlasts that time, so a double click is free. The round stands still while such a press is down, until it's let go or the half second is up. One that counts then plays out as Space pressed on the same step would. Keys work at once.
-- For a second after a round ends, Space and the result's buttons do nothing, so that a late press can't dismiss it.
+- For a second after a round ends, Space, the result's buttons and the days' buttons do nothing. A press that goes down before that second is up never works them, whenever it's let go.
 - Pausing, opening the rules or leaving the tab locks the width and stops the clock. The room says "Paused", below the screensaver. F does nothing during a pause, and the round resumes at the speed that it had.
 - Choosing a day starts it afresh, without asking.
 - Two tabs that save in the same instant may lose one result.
@@ -78,6 +78,7 @@ These must always hold:
 - The end moves only at a call, only later, and never once it's final. Three stars can be earned only after it's final.
 - If the width is left alone, a corner that was promised in time comes on its step and pays its points, whatever is called.
 - A hold that counts brings the corner that the ring showed when the button went down, by key, mouse or finger alike.
+- No press that began during the round, or in the second after it, dismisses the result.
 - The rings only show. They have no effect on the round or its points.
 - Every ring's label is whole and inside the map, and overlaps no other words, on every screen that's promised above. No ring or label hides the gold diamond.
 
@@ -143,6 +144,7 @@ What's worked out for the pictures, the sounds and the records:
 - That two tries on Thursday which differ only in their calls have the same page, the same strokes on every canvas and the same notes, frame by frame, until the first call. After it, that the presenter and the map's deadline say the right words on the right steps.
 - The page's other figures and words, that it gives no forecast during a hold or a waiting tap, the keys, mouse and touch, interrupted holds, taps and what drops them, late presses, double clicks, losing the focus, pausing and each key during it, fast-forward, slow motion and stalls. After every event in these tests, three `tested claim`s in play.stet check that no hold or waiting tap goes on during a pause or a fast-forward, and that no press is held back outside its half second.
 - That a click or a touch just after Start or Resume narrows the window on the steps that the rules give, at either speed and with other presses about.
+- That the result outlasts a key, a click or a touch from the round or the second after it, on each button that leaves it, and that a later one works.
 - The layout, through a win and a loss on Monday and with Friday's longest words about running over, at about eighty sizes: common ones, the smallest, and those on each side of a change of layout. A Thursday that runs over twice is followed at the common and smallest ones. That's with the fonts of the machine that runs the tests. Where a larger font leaves the panel's words too little room, they scroll.
 - Saving, including from two tabs at once, over unreadable records, and with the storage full.
 - The pictures, by reading back pixels: the map's marks, including the rings, the next call and the gray diamond, its grid, star bands and deadline, the close-up's paths, the shape in its corner, the clock, and the watchers at the table and in the corridor.

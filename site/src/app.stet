@@ -3,6 +3,7 @@ import ./controls
 import ./help { Help }
 import ./panel { Panel }
 import ./pictures { CloseUp, Room, UnfoldedMap }
+import ./play
 import ./sound
 import ./week { Week }
 
@@ -13,6 +14,8 @@ view Page() {
     class="game dark"
     on.keydown={controls.hear_key_down(event)}
     on.keyup={controls.hear_key_up(event)}
+    on.pointerdown={play.note_pointer_down(event.id)}
+    on.pointerup={play.note_pointer_up(event.id)}
   >
     <header>
       <h1>"Waiting for the " <em>"Corner"</em></h1>

@@ -112,16 +112,20 @@ view Afterward() {
   live today = play.current.meeting
   live is_ready = not play.is_result_fresh
 
+  fn leave_for(day: Meeting, click: PointerEvent) {
+    if not play.was_meant_for_round(click) { play.enter(day) }
+  }
+
   if play.current.phase == :cornered and @today.following() is some(tomorrow) {
     <button
       class="primary big"
       disabled={not @is_ready}
       autofocus={@is_ready}
-      on.click={play.enter(tomorrow)}
+      on.click={leave_for(tomorrow, event)}
     >
       "Next meeting"
     </button>
-    <button class="across" disabled={not @is_ready} on.click={play.enter(@today)}>
+    <button class="across" disabled={not @is_ready} on.click={leave_for(@today, event)}>
       "Try again"
     </button>
   } else {
@@ -129,7 +133,7 @@ view Afterward() {
       class="primary big"
       disabled={not @is_ready}
       autofocus={@is_ready}
-      on.click={play.enter(@today)}
+      on.click={leave_for(@today, event)}
     >
       "Try again"
     </button>

@@ -30,6 +30,10 @@ var holder: Holder? = none
 // stands still for them, so that one which counts takes hold on the step that it came down on.
 var early_pointers: List<Int> = []
 
+// The pointers that came down once the result was no longer fresh, and the last to go down or up.
+var deliberate_pointers = Set<Int>()
+var latest_pointer: Int? = none
+
 // How much of the time until the next step has passed.
 var fraction = 0.0
 var seconds_since_end = 0.0
@@ -53,6 +57,21 @@ pub live ahead = Outlook(@current)
 // A press that was meant for the game's last moment mustn't dismiss the result.
 pub live is_result_fresh = @current.is_over() and @seconds_since_end <= 1.0
 
+pub fn note_pointer_down(id: Int) {
+  @latest_pointer = id
+  if @current.is_over() and not @is_result_fresh { @deliberate_pointers.add(id) }
+}
+
+pub fn note_pointer_up(id: Int) { @latest_pointer = id }
+
+// A click comes when its press ends, but is judged by when that began. Browsers differ on the id
+// that they give a click, so it's taken from the pointer that has just come up. A key's click has
+// no count, and keys are judged as they go down.
+pub fn was_meant_for_round(click: PointerEvent) -> Bool {
+  id = @latest_pointer else return false
+  @current.is_over() and click.click_count > 0 and not @deliberate_pointers.has(id)
+}
+
 pub fn this_frame() -> Frame {
   calm = Frame { game: @current, fraction: @fraction }
   if Window.matches_media("(prefers-reduced-motion: reduce)") { return calm }
@@ -67,6 +86,8 @@ pub fn enter(chosen: Meeting) {
   @is_paused = false
   @is_hurrying = false
   @early_pointers.clear()
+  @deliberate_pointers.clear()
+  @latest_pointer = none
 }
 
 pub fn start() {

@@ -3,7 +3,8 @@ import ./meeting { Meeting }
 import ./play
 import ./stars { StarRow }
 
-fn choose(day: Meeting) {
+fn choose(day: Meeting, click: PointerEvent) {
+  if play.was_meant_for_round(click) { return }
   play.enter(day)
   Window.focus("start")
 }
@@ -11,7 +12,12 @@ fn choose(day: Meeting) {
 pub view Week() {
   <nav class="week" aria-label="The week's meetings">
     for day in Meeting.all {
-      <button id={day.name} aria-current={day == play.current.meeting} on.click={choose(day)}>
+      <button
+        id={day.name}
+        aria-current={day == play.current.meeting}
+        on.click={choose(day, event)}
+        on.keydown={if event.key == "Enter" and play.is_result_fresh { event.prevent_default() }}
+      >
         {day.day}
         <StarRow earned={play.bests.best(day).stars}/>
       </button>
