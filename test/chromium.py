@@ -74,6 +74,13 @@ class Page:
     def wait_for_button(self, label):
         self.wait_for(f"document.querySelector('.big')?.textContent == {json.dumps(label)}")
 
+    def resize(self, width, height, scale=1):
+        self.call(
+            "Emulation.setDeviceMetricsOverride",
+            width=width, height=height, deviceScaleFactor=scale, mobile=False,
+        )
+        self.wait_for(f"innerWidth == {width} && innerHeight == {height}")
+
     def play(self, seconds):
         self.run(f"run_frames({round(seconds * 10)})")
 

@@ -59,14 +59,6 @@ SURVEYOR = """
 """
 
 
-def resize(page, width, height):
-    page.call(
-        "Emulation.setDeviceMetricsOverride",
-        width=width, height=height, deviceScaleFactor=1, mobile=False,
-    )
-    page.wait_for(f"innerWidth == {width} && innerHeight == {height}")
-
-
 def overlap(one, other):
     return one[0] < other[2] and other[0] < one[2] and one[1] < other[3] and other[1] < one[3]
 
@@ -114,7 +106,7 @@ def each_label_is_joined_to_the_ring_on_its_step():
             page.press("p")
             page.wait_for_button("Resume")
             for screen in SCREENS:
-                resize(page, *screen)
+                page.resize(*screen)
                 seen = page.run("map_after(20)")
                 step_width = (seen["width"] * 0.93 - 20) / length
                 found = [(text, round((x - 20) / step_width)) for text, x in labeled_rings(seen)]
@@ -124,7 +116,7 @@ def each_label_is_joined_to_the_ring_on_its_step():
 def every_label_can_be_read_through_a_hold_and_after_it():
     with open_page(SURVEYOR) as page:
         for screen, day in itertools.product(SCREENS, ["monday", "tuesday", "wednesday", "thursday", "friday"]):
-            resize(page, *screen)
+            page.resize(*screen)
             page.start(day)
             page.play(1)
             page.key_down(" ")

@@ -1,0 +1,98 @@
+#!/usr/bin/env -S python3 -B
+"""Reads the stars and the legend from pictures of the built site, with forced colors on."""
+import contextlib
+import json
+
+from chromium import open_page
+
+THEMES = ["light", "dark"]
+
+# `cut_out(png, selector)` gives each match's part of a picture of the screen, as rows of colors.
+SCISSORS = """
+window.cut_out = async (png, selector) => {
+  const picture = await createImageBitmap(new Blob([Uint8Array.from(atob(png), c => c.charCodeAt())]))
+  const pen = new OffscreenCanvas(picture.width, picture.height).getContext('2d')
+  pen.drawImage(picture, 0, 0)
+  return [...document.querySelectorAll(selector)].map(element => {
+    const box = element.getBoundingClientRect()
+    const edges = [box.x, box.y, box.width, box.height].map(n => Math.round(n * devicePixelRatio))
+    const { data, width, height } = pen.getImageData(...edges)
+    return Array.from({ length: height }, (_, y) =>
+      Array.from({ length: width }, (_, x) => [0, 1, 2].map(i => data[4 * (y * width + x) + i])))
+  })
+};
+"""
+
+
+@contextlib.contextmanager
+def open_in_high_contrast(theme, screen=(1280, 720), setup=""):
+    with open_page(SCISSORS + setup) as page:
+        features = {"forced-colors": "active", "prefers-color-scheme": theme}
+        page.call("Emulation.setEmulatedMedia", features=[{"name": k, "value": v} for k, v in features.items()])
+        page.resize(*screen, scale=2)
+        yield page
+
+
+def pictures_of(page, selector):
+    page.wait_for("document.getAnimations().length == 0")
+    png = page.call("Page.captureScreenshot")["data"]
+    return page.run(f"cut_out('{png}', {json.dumps(selector)})")
+
+
+def colors_in(picture):
+    return [tuple(color) for row in picture for color in row]
+
+
+def background_of(picture):
+    colors = colors_in(picture)
+    return max(set(colors), key=colors.count)
+
+
+def stands_out(color, background):
+    """Whether the two have the contrast of 3 to 1 that WCAG asks of a symbol."""
+    def lightness(rgb):
+        return 0.05 + sum(share * (level / 255) ** 2.2 for share, level in zip([0.2126, 0.7152, 0.0722], rgb))
+
+    darker, lighter = sorted([lightness(color), lightness(background)])
+    return lighter / darker >= 3
+
+
+def is_filled(star):
+    """Any star has to be seen. It's filled if the middle of its ink is inked too."""
+    background = background_of(star)
+    ink = [(x, y) for y, row in enumerate(star) for x, color in enumerate(row) if stands_out(color, background)]
+    assert ink, "a star can't be seen"
+    return tuple(round(sum(axis) / len(ink)) for axis in zip(*ink)) in ink
+
+
+def stars_seen(page, within):
+    """How many stars look earned, in each row of three."""
+    filled = [is_filled(star) for star in pictures_of(page, f"{within} .stars > *")]
+    return [sum(filled[first:first + 3]) for first in range(0, len(filled), 3)]
+
+
+def one_star_or_none_doesnt_look_like_three():
+    for theme in THEMES:
+        with open_in_high_contrast(theme) as page:
+            page.start("monday")
+            page.play(1.1)
+            page.press(" ")
+            page.play(0.2)
+            assert stars_seen(page, ".report") == [1], theme
+            assert stars_seen(page, ".week") == [0, 0, 0, 0, 0], theme
+            page.press("f")
+            page.play(7)
+            page.wait_for_button("Next meeting")
+            assert stars_seen(page, ".report") == [1], theme
+            assert stars_seen(page, ".week") == [1, 0, 0, 0, 0], theme
+            page.start("tuesday")
+            assert stars_seen(page, ".week") == [1, 0, 0, 0, 0], theme
+            corner, too_late, *_ = pictures_of(page, ".map figcaption b")
+            assert set(colors_in(corner)) != set(colors_in(too_late)), theme
+
+
+for check in [
+    one_star_or_none_doesnt_look_like_three,
+]:
+    print(check.__name__, flush=True)
+    check()
