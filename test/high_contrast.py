@@ -1,7 +1,9 @@
 #!/usr/bin/env -S python3 -B
 """Reads the stars and the legend from pictures of the built site, with forced colors on."""
 import contextlib
+import itertools
 import json
+import math
 
 from chromium import open_page
 
@@ -91,8 +93,48 @@ def one_star_or_none_doesnt_look_like_three():
             assert set(colors_in(corner)) != set(colors_in(too_late)), theme
 
 
+def every_row_shows_the_stars_that_screen_readers_are_told():
+    bests = {day: {"points": 1, "stars": stars} for stars, day in enumerate(["monday", "tuesday", "wednesday", "thursday"])}
+    setup = f"localStorage.records = '{json.dumps({'by_meeting': bests})}';"
+    for theme, screen in itertools.product(THEMES, [(1280, 720), (360, 550)]):
+        with open_in_high_contrast(theme, screen, setup) as page:
+            def expect_stars(*expected):
+                told = page.run("[...document.querySelectorAll('.stars')].map(row => parseInt(row.ariaLabel))")
+                assert stars_seen(page, "main") == told == list(expected), (theme, screen, told)
+
+            for day in ["monday", "tuesday", "wednesday", "thursday"]:
+                page.start(day)
+                expect_stars(0, 1, 2, 3, 0)
+
+            # A forecast and then a result of two stars, and then of three.
+            for day, wait, hold, stars, monday in [("thursday", 1.7, 0.5, 2, 0), ("monday", 0, 11, 3, 3)]:
+                page.start(day)
+                page.play(wait)
+                page.key_down(" ")
+                page.play(hold)
+                page.key_up(" ")
+                expect_stars(0, 1, 2, 3, 0, stars)
+                page.press("f")
+                page.play(12)
+                page.wait_for_button("Next meeting")
+                expect_stars(monday, 1, 2, 3, 0, stars)
+
+
+def each_mark_in_the_legend_has_its_color_on_the_map():
+    for theme in THEMES:
+        with open_in_high_contrast(theme) as page:
+            marks = pictures_of(page, ".map figcaption b")
+            for mark, color in zip(marks, ["ffd166", "a3a7b0", "ff7d9c", "eef1fb"], strict=True):
+                on_map = tuple(bytes.fromhex(color))
+                strongest = max(colors_in(mark), key=lambda seen: math.dist(seen, background_of(mark)))
+                assert math.dist(strongest, on_map) < 20, (theme, color, strongest)
+                assert stands_out(on_map, background_of(mark)), (theme, color)
+
+
 for check in [
     one_star_or_none_doesnt_look_like_three,
+    every_row_shows_the_stars_that_screen_readers_are_told,
+    each_mark_in_the_legend_has_its_color_on_the_map,
 ]:
     print(check.__name__, flush=True)
     check()
