@@ -43,6 +43,7 @@ Where the brief is silent:
 - Two tabs that save in the same instant may lose one result.
 - On any screen of at least 360 by 550 upright, or 640 by 330 sideways, the room, the map, the forecast, the figures and the buttons are all in view at once, and so are the lobby's words and the result. Only the close-up may have to be scrolled to, and Start and Resume scroll back from it. Nothing overlaps or scrolls sideways, and the big button stays put, apart from sinking a little while it's held.
 - Buttons are at least 40 pixels each way.
+- With the browser's forced colors on, an earned star is filled and any other is hollow. The legend's marks keep the map's colors, on a dark backing.
 
 The rings:
 
@@ -146,6 +147,7 @@ What's worked out for the pictures, the sounds and the records:
 - That a click or a touch just after Start or Resume narrows the window on the steps that the rules give, at either speed and with other presses about.
 - That the result outlasts a key, a click or a touch from the round or the second after it, on each button that leaves it, and that a later one works.
 - The layout, through a win and a loss on Monday and with Friday's longest words about running over, at about eighty sizes: common ones, the smallest, and those on each side of a change of layout. A Thursday that runs over twice is followed at the common and smallest ones. That's with the fonts of the machine that runs the tests. Where a larger font leaves the panel's words too little room, they scroll.
+- The stars and the legend's marks in high contrast, read from pictures of the built page in Chromium's emulation of a light and a dark theme.
 - Saving, including from two tabs at once, over unreadable records, and with the storage full.
 - The pictures, by reading back pixels: the map's marks, including the rings, the next call and the gray diamond, its grid, star bands and deadline, the close-up's paths, the shape in its corner, the clock, and the watchers at the table and in the corridor.
 - That the map's geometry leaves out no corner, on its line or beside it.

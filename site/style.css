@@ -278,3 +278,13 @@ button { min-width: 2.5rem; min-height: 2.5rem }
   h1 { font-size: 1.2rem }
   .week { order: 1; width: 100% }
 }
+
+/* High contrast replaces the page's colors, but not the map's. So a star that isn't earned is hollow,
+   and the legend's marks keep their colors, on a dark backing like the map. */
+@media (forced-colors: active) {
+  .stars { color: inherit }
+  .stars > :not(.earned) { position: relative; visibility: hidden }
+  .stars > :not(.earned)::before { content: "☆"; position: absolute; visibility: visible }
+  .map figcaption b { forced-color-adjust: none; border-radius: 0.2em; background: var(--night); box-shadow: 0 0 0 0.15em var(--night) }
+  .map figcaption b:not([class]) { color: #eef1fb }
+}
