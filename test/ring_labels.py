@@ -4,67 +4,10 @@ import itertools
 import math
 
 from chromium import open_page
+from surveyor import SURVEYOR, is_inside, overlap
 
 # The last is the lowest map that's wide enough to label its near misses.
 SCREENS = [(360, 550), (640, 330), (1280, 720), (639, 550)]
-
-# `map_after(ms)` runs one frame, and gives what it painted on the map. A box is its left, top,
-# right and bottom.
-SURVEYOR = """
-{
-  const pen = CanvasRenderingContext2D.prototype
-  let map, path = {}
-
-  // Nobody sees these frames, so these calls are noted and not carried out.
-  for (const name of ['moveTo', 'rect', 'ellipse', 'clip', 'fillRect']) pen[name] = () => {}
-  const watch = (name, note) => pen[name] = function (...args) {
-    if (map && this.canvas.id == 'map') note.apply(this, args)
-  }
-  watch('beginPath', () => path = { points: [] })
-  watch('lineTo', (x, y) => path.points.push([x, y]))
-  watch('arc', (x, y, radius) => path.ring = { x, y, radius })
-  watch('roundRect', (x, y, width, height) => path.box = [x, y, x + width, y + height])
-  watch('stroke', () => path.ring ? map.rings.push(path.ring) : map.lines.push(path.points))
-  watch('fill', function () {
-    if (this.fillStyle == '#9aa5c7') map.backings.push(path.box)
-    if (this.fillStyle == '#ffd166' && path.points.length == 4) {
-      const [top, right, bottom, left] = path.points
-      map.diamond = [left[0], top[1], right[0], bottom[1]]
-    }
-  })
-  watch('fillText', function (text, x, y) {
-    const ink = this.measureText(text)
-    const box = [
-      { x: x - ink.actualBoundingBoxLeft, y: y - ink.actualBoundingBoxAscent },
-      { x: x + ink.actualBoundingBoxRight, y: y + ink.actualBoundingBoxDescent },
-    ].map(corner => this.getTransform().transformPoint(corner)).flatMap(at => [at.x, at.y])
-    map[/^\\d/.test(text) ? 'labels' : 'words'].push({ text, box })
-  })
-  window.map_after = async ms => {
-    const { clientWidth: width, clientHeight: height } = document.querySelector('#map')
-    map = { width, height, rings: [], lines: [], backings: [], labels: [], words: [], diamond: null }
-    await run_frames(1, ms)
-    return map
-  }
-  window.steps_left = () => Number(document.querySelector('#steps-left').textContent.replace(',', ''))
-  window.play_until_left = async steps => {
-    while (steps_left() > steps) await map_after(steps_left() - steps > 4 ? 100 : 20)
-  }
-  window.maps_to_the_end = async () => {
-    const maps = []
-    while (document.querySelector('#hold')) if ((await map_after(100)).rings.length) maps.push(map)
-    return maps
-  }
-}
-"""
-
-
-def overlap(one, other):
-    return one[0] < other[2] and other[0] < one[2] and one[1] < other[3] and other[1] < one[3]
-
-
-def is_inside(box, outer):
-    return outer[0] <= box[0] and outer[1] <= box[1] and box[2] <= outer[2] and box[3] <= outer[3]
 
 
 def labeled_rings(seen):
