@@ -1,11 +1,11 @@
 """Notes what the built site paints on its map."""
 
 # `map_after(ms)` runs one frame, and gives what it painted on the map. A box is its left, top,
-# right and bottom.
+# right and bottom. Words come with the last solid box, and the count of lines, painted before them.
 SURVEYOR = """
 {
   const pen = CanvasRenderingContext2D.prototype
-  let map, path = {}
+  let map, under, path = {}
 
   // Nobody sees these frames, so these calls are noted and not carried out.
   for (const name of ['moveTo', 'rect', 'clip', 'fillRect']) pen[name] = () => {}
@@ -19,6 +19,7 @@ SURVEYOR = """
   watch('roundRect', (x, y, width, height) => path.box = [x, y, x + width, y + height])
   watch('stroke', () => path.ring ? map.rings.push(path.ring) : map.lines.push(path.points))
   watch('fill', function () {
+    if (path.box && this.globalAlpha == 1) under = path.box
     if (this.fillStyle == '#ff7d9c') map.dots.push(path.disc)
     if (this.fillStyle == '#9aa5c7') map.backings.push(path.box)
     if (this.fillStyle == '#ffd166' && path.points.length == 4) {
@@ -32,7 +33,7 @@ SURVEYOR = """
       { x: x - squeeze * ink.actualBoundingBoxLeft, y: y - ink.actualBoundingBoxAscent },
       { x: x + squeeze * ink.actualBoundingBoxRight, y: y + ink.actualBoundingBoxDescent },
     ].map(corner => this.getTransform().transformPoint(corner)).flatMap(at => [at.x, at.y])
-    map[/^\\d/.test(text) ? 'labels' : 'words'].push({ text, box })
+    map[/^\\d/.test(text) ? 'labels' : 'words'].push({ text, box, under, lines_before: map.lines.length })
   })
   window.map_after = async ms => {
     const { clientWidth: width, clientHeight: height } = document.querySelector('#map')
@@ -46,6 +47,11 @@ SURVEYOR = """
   }
   window.play_while_hurrying = async () => {
     do await map_after(100); while (document.querySelector('[aria-pressed=true]'))
+  }
+  window.every_third_map = async count => {
+    const maps = []
+    for (let frame = 0; frame < 3 * count; frame++) maps.push(await map_after(100))
+    return maps.filter((_, frame) => frame % 3 == 0)
   }
   window.maps_to_the_end = async () => {
     const maps = []
