@@ -53,6 +53,11 @@ The rings:
 - The labels are in one row under the line, in the same order as their rings, and a short line joins each to its own. They move sideways only when they'd meet each other or the map's edge. Each has a dark backing, so that the deadline and the next call's line pass behind it.
 - A ring on the gold diamond's own step is drawn larger, round the diamond, so that both can be seen.
 
+The near misses' labels:
+
+- A map that's over 560 pixels wide labels each near miss with the watchers that it draws. A short line joins the label to its dot, and other lines pass behind its dark backing.
+- A label is over its dot, or under it if the one before is over the line and close. It moves a few pixels sideways only to clear the gold diamond or another label. The dots stay on their steps.
+
 Running over:
 
 | Day | Booked steps | An overrun adds | Most overruns |
@@ -130,7 +135,7 @@ What's worked out for the pictures, the sounds and the records:
 
 - A corner is marked as too late just when the round isn't won or going to be, and the shape has a corner to come (outlook.stet).
 - The rings are listed from left to right, never two on one step, and each with its widths widest first (rings.stet).
-- The places for the rings' labels keep their order and never overlap. They stay inside their row if it's wide enough for them all, and none moves if all have room (label_row.stet). That the labels clear the map's other words and the gold diamond is only tested.
+- The places for a row of the rings' or the near misses' labels keep their order and never overlap. They stay inside their row if it's wide enough for them all, and none moves if all have room (label_row.stet). That the labels clear the map's other words and the gold diamond is only tested.
 - A corner that the map's grid puts on the line ahead is one that the shape would strike at this width (unfolded.stet).
 - Recording a result keeps the higher points and the higher stars, and leaves the other days' records alone (records.stet).
 - The fanfare is just for a corner, and the groan just for an ending without one. On any other step, a call's sound comes first, then a notch's, and then a near miss's gasp. A notch's sound goes by the stars that its width would earn as the end stands (cues.stet).
@@ -141,6 +146,7 @@ What's worked out for the pictures, the sounds and the records:
 
 - A whole round on each of the five days, and one with a second adjustment, against figures from a separate model: the ring, the promised points, the result and the saved best.
 - The rings' labels, read back from what the built map paints, at 360 by 550, 640 by 330, 1280 by 720 and 639 by 550. In five chosen moments, each has the right words and a line to the ring on the right step. In those and through a round on each day, each is on its backing and inside the map, and clears the other labels, the other words and the gold diamond. At the other sizes, the layout's tests check only that the map has the height that the row needs.
+- The near misses' labels, read back in the same way, at four sizes that include the smallest map to have them. On four crowded Fridays and through holds on each day, every dot has its label, which is nearer to it than to any other. Each label is inside the map, and clears the other words and the gold diamond.
 - Rounds that wrap up or run over, from Tuesday to Friday: the words, the figures, what screen readers are told, and that Fast-forward stops on the call's step.
 - That two tries on Thursday which differ only in their calls have the same page, the same strokes on every canvas and the same notes, frame by frame, until the first call. After it, that the presenter and the map's deadline say the right words on the right steps.
 - The page's other figures and words, that it gives no forecast during a hold or a waiting tap, the keys, mouse and touch, interrupted holds, taps and what drops them, late presses, double clicks, losing the focus, pausing and each key during it, fast-forward, slow motion and stalls. After every event in these tests, three `tested claim`s in play.stet check that no hold or waiting tap goes on during a pause or a fast-forward, and that no press is held back outside its half second.

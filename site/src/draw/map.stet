@@ -27,6 +27,11 @@ const labels_below_line = 28.0
 const label_height = 14.0
 const pixels_per_width = 24
 
+// The near misses' labels have a row on each side of the line, between the rings and other words.
+const miss_labels_off_line = 17.0
+const miss_label_width = 16
+const crowded_gap = 20.0
+
 data Layout { size: Point, line_y: F64, step_width: F64 }
 
 fn Layout.new(size: Point, length: Int) -> Layout {
@@ -42,6 +47,11 @@ fn Layout.mark_scale(self) -> F64 {
 }
 
 fn Layout.on_line(self, step: F64) -> Point { Point(left_margin + step * @step_width, @line_y) }
+
+// Where a label would be, if it were centered on this step.
+fn Layout.slot_on(self, step: Int, width: Size) -> Slot {
+  Slot { left: whole_pixels(@on_line(F64(step)).x) - width / 2, width }
+}
 
 fn Layout.place(self, corner: Corner, now: Int) -> Point {
   @on_line(F64(now) + corner.along_line()) - Point(0, F64(corner.off_line()) * @line_y / F64(reach))
@@ -60,12 +70,14 @@ pub fn draw_map(pen: Pen, frame: Frame, outlook: Outlook) {
   finish = layout.on_line(F64(outlook.ending.step))
   pen.line([layout.on_line(0), Point(pen.size.x, here.y)], "#5b6790", width: 2.0, is_dotted: true)
   pen.line([here, finish], colors.path, width: 2.5)
-  for miss in outlook.ending.near_misses {
-    draw_near_miss(pen, layout, miss, miss.step <= game.step)
-  }
+  for miss in outlook.ending.near_misses { draw_near_miss(pen, layout, miss, game.step) }
 
   hit = if outlook.ending.phase == :cornered { some(outlook.ending.step) } else { none }
   draw_rings(pen, layout, outlook.rings, hit)
+  if layout.is_roomy() {
+    draw_miss_labels(pen, layout, outlook.ending.near_misses, game.step, hit)
+  }
+
   if hit is not none { draw_hit(pen, finish) }
   draw_logo(pen, here, Point(2.2, 2.2), logo_color(game.shape))
 
@@ -134,25 +146,58 @@ fn draw_ruler(pen: Pen, layout: Layout, length: Int) {
   }
 }
 
-fn draw_near_miss(pen: Pen, layout: Layout, miss: NearMiss, is_past: Bool) {
+fn dot_radius(layout: Layout, miss: NearMiss) -> F64 {
+  (3.0 + F64(miss.watchers_drawn())) * layout.mark_scale()
+}
+
+fn opacity_of(miss: NearMiss, now: Int) -> F64 {
+  if miss.step <= now { 0.5 } else { 1.0 }
+}
+
+fn draw_near_miss(pen: Pen, layout: Layout, miss: NearMiss, now: Int) {
+  at = layout.on_line(F64(miss.step))
+  pen.faded(opacity_of(miss, now), () => pen.disc(at, dot_radius(layout, miss), colors.near_miss))
+}
+
+// A label goes under the line if the one before it is over the line and close. Two rows are enough,
+// since the shape misses at most once for each bounce off the top or the bottom.
+fn draw_miss_labels(pen: Pen, layout: Layout, misses: [NearMiss], now: Int, hit: Int?) {
+  var over = List<NearMiss>(), under = List<NearMiss>()
+  for i, miss in misses {
+    is_crowded = over.last() is some(last)
+      and last == misses[i - 1]
+      and F64(miss.step - last.step) * layout.step_width < crowded_gap
+    if is_crowded { under.push(miss) } else { over.push(miss) }
+  }
+
+  // The rows stop short of the gold diamond's tips.
+  end = if hit is some(step) { layout.on_line(F64(step)).x - 4.0 } else { pen.size.x }
+  for (row, side) in [(over, -1.0), (under, 1.0)] {
+    wanted = row.map(miss => layout.slot_on(miss.step, miss_label_width))
+    for i, slot in spread(wanted, whole_pixels(end)) {
+      draw_miss_label(pen, layout, row[i], now, slot, side)
+    }
+  }
+}
+
+// `side` is -1 over the line, and 1 under it. The backing hides the lines that cross the row.
+fn draw_miss_label(pen: Pen, layout: Layout, miss: NearMiss, now: Int, slot: Slot, side: F64) {
   claim before Pen.label(_, text) { text == "+{5 - miss.gap}" }
 
-  at = layout.on_line(F64(miss.step))
-  pen.faded(if is_past { 0.5 } else { 1.0 }, () => {
-    pen.disc(at, (3.0 + F64(miss.watchers_drawn())) * layout.mark_scale(), colors.near_miss)
-    if layout.is_roomy() {
-      pen.label("+{miss.watchers_drawn()}", at - Point(0, 16), 11, colors.near_miss)
-    }
+  dot = layout.on_line(F64(miss.step))
+  at = Point(F64(slot.left) + F64(slot.width) / 2.0, dot.y + side * miss_labels_off_line)
+  size = Point(F64(slot.width - 2), 10)
+  pen.box(at - size / 2.0, size, colors.night, radius: 3.0)
+  pen.faded(opacity_of(miss, now), () => {
+    stem = [dot + Point(0, side * dot_radius(layout, miss)), at - Point(0, side * size.y / 2.0)]
+    pen.line(stem, colors.near_miss)
+    pen.label("+{miss.watchers_drawn()}", at + Point(0, 1), 11, colors.near_miss, max_width: size.x)
   })
 }
 
 // `hit` is the step of the gold diamond, which is drawn over the rings.
 fn draw_rings(pen: Pen, layout: Layout, rings: [Ring], hit: Int?) {
-  wanted = rings.map(ring => {
-    width = pixels_per_width * ring.widths.size
-    Slot { left: whole_pixels(layout.on_line(F64(ring.step)).x) - width / 2, width }
-  })
-
+  wanted = rings.map(ring => layout.slot_on(ring.step, pixels_per_width * ring.widths.size))
   for i, slot in spread(wanted, whole_pixels(pen.size.x)) {
     at = layout.on_line(F64(rings[i].step))
     label_top = Point(F64(slot.left) + F64(slot.width) / 2.0, at.y + labels_below_line)
