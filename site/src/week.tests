@@ -93,3 +93,46 @@ test "a tab that missed another's save doesn't write over it" {
   expect tab.name_of(css("#monday .stars")) == "1 of 3 stars"
   expect tab.name_of(css("#friday .stars")) == "3 of 3 stars"
 }
+
+fn stars_by_day(tab: BrowserTab) -> List<Text> {
+  ["monday", "tuesday", "wednesday", "thursday", "friday"].map(day => {
+    tab.name_of(css("#{day} .stars")).replace(" of 3 stars", "")
+  })
+}
+
+test "one day's damaged record costs no other day its best, even after the next save" {
+  set_time_limit(240s)
+  tuesday = each(`{"points":100,"stars":7}`, `{"points":"many","stars":1}`, `"many"`)
+  (monday, friday) = (`{"points":5320,"stars":3}`, `{"points":9000,"stars":2}`)
+  tab = open_game()
+  tab.store(
+    :local,
+    "records",
+    `{"by_meeting":{"monday":` + monday + `,"tuesday":` + tuesday + `,"friday":` + friday + "}}",
+  )
+  tab.reload()
+  expect stars_by_day(tab) == ["3", "0", "0", "0", "2"]
+  tab.click("Start the meeting")
+  win_one_star(tab)
+  expect report(tab)[0] == "3,883 points"
+  tab.reload()
+  expect stars_by_day(tab) == ["3", "0", "0", "0", "2"]
+  for (day, best) in [("monday", "5,320"), ("friday", "9,000")] {
+    tab.click(css("#{day}"))
+    expect tab.texts(css(".best")) == ["Your best here: {best} points"]
+  }
+
+  tab.click(css("#tuesday"))
+  expect tab.count(css(".best")) == 0
+}
+
+test "records that can't be read at all are set aside at the next save" {
+  set_time_limit(240s)
+  text = each(`{"by_meeting":{"friday":{"points":9000,"sta`, `{"by_meeting":"many"}`)
+  tab = start_monday()
+  tab.store(:local, "records", text)
+  win_one_star(tab)
+  tab.reload()
+  expect stars_by_day(tab) == ["1", "0", "0", "0", "0"]
+  expect tab.stored(:local, "records.unread") == text
+}
