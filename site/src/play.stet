@@ -5,7 +5,7 @@ import ./draw/frame { Frame }
 import ./game { Game }
 import ./meeting { Meeting, steps_per_second }
 import ./outlook { Outlook, forecast_for }
-import ./records { Records }
+import ./records { Records, read_records }
 import ./sound
 
 // After a stall the game carries on from where it was, and doesn't leap past a width.
@@ -48,7 +48,7 @@ tested claim if not @early_pointers.is_empty() {
   sit_out_double_click.running and not @is_paused and @current.phase == :running
 }
 
-live saved = storage.slot("records", Records {})
+live saved = storage.slot("records", Records {}, from_text: read_records)
 
 pub live bests = @saved.value
 pub live forecast = forecast_for(@current)

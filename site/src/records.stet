@@ -9,6 +9,8 @@ pub Best is Json
 pub data Records { by_meeting: Map<Text, Best> = Map() }
 pub Records is Json
 
+pub fn read_records(text: Str) -> Records? { json.try_decode<Records>(text) }
+
 pub fn Records.best(self, meeting: Meeting) -> Best { @by_meeting.get(meeting.name) else Best {} }
 
 pub fn Records.add(edit self, meeting: Meeting, points: Int, stars: Stars) {
