@@ -41,6 +41,7 @@ Where the brief is silent:
 - Pausing, opening the rules or leaving the tab locks the width and stops the clock. The room says "Paused", below the screensaver. F does nothing during a pause, and the round resumes at the speed that it had.
 - Choosing a day starts it afresh, without asking.
 - Two tabs that save in the same instant may lose one result.
+- A day whose saved record can't be read counts as never played, and that record is dropped at the next save. If the records can't be read at all, as when their text isn't JSON, there are no bests, and the next save keeps that text under "records.unread".
 - On any screen of at least 360 by 550 upright, or 640 by 330 sideways, the room, the map, the forecast, the figures and the buttons are all in view at once, and so are the lobby's words and the result. Only the close-up may have to be scrolled to, and Start and Resume scroll back from it. Nothing overlaps or scrolls sideways, and the big button stays put, apart from sinking a little while it's held.
 - Buttons are at least 40 pixels each way.
 - With the browser's forced colors on, an earned star is filled and any other is hollow. The legend's marks keep the map's colors, on a dark backing.
@@ -85,6 +86,7 @@ These must always hold:
 - If the width is left alone, a corner that was promised in time comes on its step and pays its points, whatever is called.
 - A hold that counts brings the corner that the ring showed when the button went down, by key, mouse or finger alike.
 - No press that began during the round, or in the second after it, dismisses the result.
+- Damage to one day's record never costs another day's best.
 - The rings only show. They have no effect on the round or its points.
 - Every ring's label is whole and inside the map, and overlaps no other words, on every screen that's promised above. No ring or label hides the gold diamond.
 
@@ -154,7 +156,7 @@ What's worked out for the pictures, the sounds and the records:
 - That the result outlasts a key, a click or a touch from the round or the second after it, on each button that leaves it, and that a later one works.
 - The layout, through a win and a loss on Monday and with Friday's longest words about running over, at about eighty sizes: common ones, the smallest, and those on each side of a change of layout. A Thursday that runs over twice is followed at the common and smallest ones. That's with the fonts of the machine that runs the tests. Where a larger font leaves the panel's words too little room, they scroll.
 - The stars and the legend's marks in high contrast, read from pictures of the built page in Chromium's emulation of a light and a dark theme.
-- Saving, including from two tabs at once, over unreadable records, and with the storage full.
+- Saving, including from two tabs at once, over unreadable records, and with the storage full. Reading, from generated weeks with any mix of good, missing and damaged days.
 - The pictures, by reading back pixels: the map's marks, including the rings, the next call and the gray diamond, its grid, star bands and deadline, the close-up's paths, the shape in its corner, the clock, and the watchers at the table and in the corridor.
 - That the map's geometry leaves out no corner, on its line or beside it.
 - That every meeting says "never" until it's adjusted, and that three stars can be had in it, however long it runs. Both are tried from every place where it can start.

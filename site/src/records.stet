@@ -9,7 +9,19 @@ pub Best is Json
 pub data Records { by_meeting: Map<Text, Best> = Map() }
 pub Records is Json
 
-pub fn read_records(text: Str) -> Records? { json.try_decode<Records>(text) }
+// If the records can't be read whole, each day is read by itself. One that's damaged then counts as
+// never played, and costs no other.
+pub fn read_records(text: Str) -> Records? {
+  if json.try_decode<Records>(text) is some(whole) { return whole }
+  leniently = json.Options { allow_duplicates: true, keep_deeper_raw: true }
+  saved = json.parse_with(text, leniently) catch _ { return none }
+  var records = Records {}
+  for day in try saved.at("by_meeting").as_object() {
+    if json.try_decode<Best>(day.value.json()) is some(best) { records.by_meeting[day.name] = best }
+  }
+
+  records
+}
 
 pub fn Records.best(self, meeting: Meeting) -> Best { @by_meeting.get(meeting.name) else Best {} }
 

@@ -38,3 +38,9 @@ test "each day reads as it was saved, whatever has happened to the others" (
   records.add(won, 3883, 1)
   expect read_records(json.encode(records)) == records
 }
+
+test "a day that's there twice, or is nested very deep, costs no other its best" {
+  damage = each(`1,"tuesday":2`, "[".repeat(5000) + "]".repeat(5000))
+  text = `{"by_meeting":{"tuesday":` + damage + `,"friday":{"points":9000,"stars":2}}}`
+  expect read_records(text).map(records => records.best(:friday)) == Best { points: 9000, stars: 2 }
+}
