@@ -40,7 +40,6 @@ Where the brief is silent:
 - For a second after a round ends, Space, the result's buttons and the days' buttons do nothing. A press that goes down before that second is up never works them, whenever it's let go.
 - Pausing, opening the rules or leaving the tab locks the width and stops the clock. The room says "Paused", below the screensaver. F does nothing during a pause, and the round resumes at the speed that it had.
 - Choosing a day starts it afresh, without asking.
-- Two tabs that save in the same instant may lose one result.
 - A day whose saved record can't be read counts as never played, and that record is dropped at the next save. If the records can't be read at all, as when their text isn't JSON, there are no bests, and the next save keeps that text under "records.unread".
 - On any screen of at least 360 by 550 upright, or 640 by 330 sideways, the room, the map, the forecast, the figures and the buttons are all in view at once, and so are the lobby's words and the result. Only the close-up may have to be scrolled to, and Start and Resume scroll back from it. Nothing overlaps or scrolls sideways, and the big button stays put, apart from sinking a little while it's held.
 - Buttons are at least 40 pixels each way.
@@ -89,6 +88,14 @@ These must always hold:
 - Damage to one day's record never costs another day's best.
 - The rings only show. They have no effect on the round or its points.
 - Every ring's label is whole and inside the map, and overlaps no other words, on every screen that's promised above. No ring or label hides the gold diamond.
+
+## Limits
+
+- The layout's promises are for the browser's usual 16-pixel font.
+- F, P and M go by the letter that's typed, so they don't work on a keyboard layout that types other letters.
+- While the right mouse button is down too, letting go of the left doesn't lock the width.
+- Two tabs that save in the same instant may lose a result.
+- On Tuesday and Friday, a player can work the overruns out from the steps to spare.
 
 ## What's proved
 
