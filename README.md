@@ -96,6 +96,7 @@ These must always hold:
 - While the right mouse button is down too, letting go of the left doesn't lock the width.
 - Two tabs that save in the same instant may lose a result.
 - On Tuesday and Friday, a player can work the overruns out from the steps to spare.
+- In a light high-contrast theme, the close-up's background turns pale.
 
 ## What's proved
 
