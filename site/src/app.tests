@@ -1,6 +1,6 @@
 // The figures here come from a separate model of the game that steps the shape along.
 import test_tabs { css, wait }
-import ./player { figure, hold_until_left, open_game, report, start_monday, wait_until_left }
+import ./player { figure, hold_until_left, open_game, report, start_on, wait_until_left }
 
 with test_tabs
 
@@ -16,7 +16,7 @@ test "the meeting waits to be started" {
 
 test "a late corner comes when it was forecast, and pays" {
   set_time_limit(120s)
-  tab = start_monday()
+  tab = start_on("monday")
   hold_until_left(tab, 456)
   expect report(tab) == [
     "Corner in 401 steps",
@@ -36,7 +36,7 @@ test "a late corner comes when it was forecast, and pays" {
 
 test "a corner after the meeting pays nothing, however many are watching" {
   set_time_limit(120s)
-  tab = start_monday()
+  tab = start_on("monday")
   hold_until_left(tab, 648)
   expect report(tab) == ["Corner in 749 steps", "Too late. That's 101 steps after everyone leaves."]
   wait_until_left(tab, 0)
@@ -59,7 +59,7 @@ test "muting lasts through a reload" {
 
 test "reading the rules pauses the meeting" {
   set_time_limit(120s)
-  tab = start_monday()
+  tab = start_on("monday")
   wait_until_left(tab, 712)
   tab.click("How to play")
   tab.press("p")
@@ -72,7 +72,7 @@ test "reading the rules pauses the meeting" {
 
 test "the page fits a small phone, and the button stays under the finger" {
   set_time_limit(120s)
-  tab = start_monday()
+  tab = start_on("monday")
   tab.resize(340, 720)
   before = tab.bounding_box(css("#hold"))
   hold_until_left(tab, 712)

@@ -1,11 +1,14 @@
 import test_tabs { css, wait }
-import ./player { figure, hold_until_left, open_game, report, start_monday, wait_until_left }
+import ./player {
+  figure, hold_until_left, is_hurrying, left_at_win, line_up_win, open_game, report, start_on,
+  wait_until_left, win_monday,
+}
 
 with test_tabs
 
 test "there are three adjustments, and a fourth hold changes nothing" {
   set_time_limit(120s)
-  tab = start_monday()
+  tab = start_on("monday")
   for left in [718, 716, 714, 700] { hold_until_left(tab, left) }
   expect tab.is_visible("No adjustments left") and figure(tab, "adjustments") == 0
   expect tab.name_of(css("#room")) == "A shape bounces in a window that's 63 by 34."
@@ -13,7 +16,7 @@ test "there are three adjustments, and a fourth hold changes nothing" {
 
 test "a pointer that's let go off the button still locks the width" {
   set_time_limit(120s)
-  tab = start_monday()
+  tab = start_on("monday")
   wait_until_left(tab, 706)
   tab.hover("Hold to narrow")
   tab.pointer_down()
@@ -27,7 +30,7 @@ test "a pointer that's let go off the button still locks the width" {
 
 test "a touch that's interrupted locks the width" {
   set_time_limit(120s)
-  tab = start_monday()
+  tab = start_on("monday")
   wait_until_left(tab, 706)
   tab.finger_down(css("#hold"), 20, 20)
   wait_until_left(tab, 698)
@@ -38,7 +41,7 @@ test "a touch that's interrupted locks the width" {
 
 test "Enter holds the focused button, and its repeats cost nothing" {
   set_time_limit(120s)
-  tab = start_monday()
+  tab = start_on("monday")
   tab.key_down("enter")
   for left in [715, 710, 700] {
     wait_until_left(tab, left)
@@ -52,7 +55,7 @@ test "Enter holds the focused button, and its repeats cost nothing" {
 
 test "a key that's held past the end doesn't dismiss the result" {
   set_time_limit(120s)
-  tab = start_monday()
+  tab = start_on("monday")
   tab.key_down("space")
   wait_until_left(tab, 100)
   expect report(tab) == ["Width 36", "That's as narrow as it goes."]
@@ -66,7 +69,7 @@ test "a key that's held past the end doesn't dismiss the result" {
 
 test "a pause locks the width and stops the clock, and resuming spends nothing" {
   set_time_limit(120s)
-  tab = start_monday()
+  tab = start_on("monday")
   tab.key_down("space")
   wait_until_left(tab, 712)
   tab.press("p")
@@ -81,7 +84,7 @@ test "a pause locks the width and stops the clock, and resuming spends nothing" 
 
 test "leaving the tab in the middle of a hold pauses the meeting" {
   set_time_limit(120s)
-  tab = start_monday()
+  tab = start_on("monday")
   tab.key_down("space")
   wait_until_left(tab, 712)
   tab.hide()
@@ -92,7 +95,7 @@ test "leaving the tab in the middle of a hold pauses the meeting" {
 
 test "fast-forward goes five times as fast, until the button is pressed" {
   set_time_limit(120s)
-  tab = start_monday()
+  tab = start_on("monday")
   tab.click("Fast-forward")
   wait(1s)
   hurried = figure(tab, "steps-left")
@@ -101,21 +104,19 @@ test "fast-forward goes five times as fast, until the button is pressed" {
   wait(1s)
   tab.key_up("space")
   expect 23 <= hurried - figure(tab, "steps-left") <= 25
-  expect tab.attribute("Fast-forward", "aria-pressed") == "false"
+  expect not is_hurrying(tab)
 }
 
 test "fast-forward doesn't skip the corner" {
   set_time_limit(120s)
-  tab = start_monday()
-  hold_until_left(tab, 712)
-  tab.press("f")
-  wait(6s)
-  expect report(tab)[0] == "3,883 points" and figure(tab, "steps-left") == 367
+  tab = start_on("monday")
+  win_monday(tab)
+  expect report(tab)[0] == "3,883 points" and figure(tab, "steps-left") == left_at_win
 }
 
 test "opening the rules in the middle of a hold locks the width" {
   set_time_limit(120s)
-  tab = start_monday()
+  tab = start_on("monday")
   tab.key_down("space")
   wait_until_left(tab, 712)
   tab.click("How to play")
@@ -127,7 +128,7 @@ test "opening the rules in the middle of a hold locks the width" {
 
 test "a hold can't be fast-forwarded, and a stall doesn't make it leap past a width" {
   set_time_limit(120s)
-  tab = start_monday()
+  tab = start_on("monday")
   tab.key_down("space")
   tab.press("f")
   tab.set_frame_rate(1)
@@ -137,22 +138,20 @@ test "a hold can't be fast-forwarded, and a stall doesn't make it leap past a wi
 
 test "fast-forward lets up before a corner, and the last steps are in slow motion" {
   set_time_limit(120s)
-  tab = start_monday()
-  hold_until_left(tab, 712)
-
-  // The corner comes with 367 steps left.
-  wait_until_left(tab, 367 + 48)
+  tab = start_on("monday")
+  line_up_win(tab)
+  wait_until_left(tab, left_at_win + 48)
   tab.press("f")
   wait(1s)
-  expect 23 <= figure(tab, "steps-left") - 367 <= 25
-  wait_until_left(tab, 367 + 8)
+  expect 23 <= figure(tab, "steps-left") - left_at_win <= 25
+  wait_until_left(tab, left_at_win + 8)
   wait(500ms)
-  expect 3 <= figure(tab, "steps-left") - 367 <= 4
+  expect 3 <= figure(tab, "steps-left") - left_at_win <= 4
 }
 
 test "another day doesn't inherit a pause or a fast-forward" {
   set_time_limit(120s)
-  tab = start_monday()
+  tab = start_on("monday")
   tab.press("f")
   tab.press("p")
   tab.click(css("#tuesday"))
@@ -173,7 +172,7 @@ test "reading the rules before the meeting doesn't start it paused" {
 
 test "a second finger neither takes over a hold nor ends it" {
   set_time_limit(120s)
-  tab = start_monday()
+  tab = start_on("monday")
 
   // The second finger lifts twice within the time of a double tap, and once after it.
   tab.finger_down(css("#hold"), 20, 20)

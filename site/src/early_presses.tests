@@ -1,14 +1,16 @@
 // Presses in the half second after Start or Resume, when a click may be half of a double click.
 import test_tabs { BrowserTab, css, wait }
 import ./game { Game }
-import ./player { Hand, figure, lift, open_game, push, report, start_on, wait_until_left }
+import ./player {
+  Hand, figure, is_hurrying, lift, open_game, push, report, start_day, start_on, wait_until_left,
+}
 
 with test_tabs
 
-fn thursday_paused_on_33(is_hurrying: Bool) -> BrowserTab {
+fn thursday_paused_on_33(was_hurrying: Bool) -> BrowserTab {
   tab = start_on("thursday")
   wait_until_left(tab, 1200 - 33)
-  if is_hurrying { tab.press("f") }
+  if was_hurrying { tab.press("f") }
   tab.press("p")
   tab
 }
@@ -21,8 +23,6 @@ fn let_go_at(tab: BrowserTab, hand: Hand, width: Int, steps_left: Int) {
   expect report(tab)[0] == "Width {width}"
   lift(tab, hand)
 }
-
-fn is_hurrying(tab: BrowserTab) -> Bool { tab.attribute("Fast-forward", "aria-pressed") == "true" }
 
 test "a hold just after Resume brings its ring's corner" {
   set_time_limit(240s)
@@ -98,25 +98,25 @@ fn finish_hold_from(tab: BrowserTab, hand: Hand, step: Int) {
   expect figure(tab, "adjustments") == 2
 }
 
-type Cue = start | resume | resume_by_key | resume_hurrying
+// What sets the clock going, and so begins the half second.
+type Trigger = start | resume | resume_by_key | resume_hurrying
 
-fn set_thursday_going(tab: BrowserTab, cue: Cue) {
-  tab.click(css("#thursday"))
-  tab.click("Start the meeting")
-  if cue == :start { return }
+fn set_thursday_going(tab: BrowserTab, trigger: Trigger) {
+  start_day(tab, "thursday")
+  if trigger == :start { return }
   wait(200ms)
-  if cue == :resume_hurrying { tab.press("f") }
+  if trigger == :resume_hurrying { tab.press("f") }
   tab.press("p")
-  if cue == :resume_by_key { tab.press("p") } else { tab.click("Resume") }
+  if trigger == :resume_by_key { tab.press("p") } else { tab.click("Resume") }
 }
 
 test "a hold begins on the step that it was pressed on, however soon that is" {
   set_time_limit(10m)
   hand = each(Hand.mouse, Hand.finger)
   tab = open_game()
-  for cue in Cue.all {
+  for trigger in Trigger.all {
     for delay in [0ms, 250ms, 490ms, 510ms] {
-      set_thursday_going(tab, cue)
+      set_thursday_going(tab, trigger)
       wait(delay)
       step = 1200 - figure(tab, "steps-left")
       push(tab, hand)

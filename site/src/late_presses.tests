@@ -1,35 +1,20 @@
 // Presses that were meant for the round, and are still down when its result can be dismissed.
-import test_tabs { BoundingBox, BrowserTab, css, wait }
+import test_tabs { BrowserTab, css, wait }
 import ./player {
-  Hand, hurry_until_left, lift, open_game, push, report, start_monday, tap_with_left,
-  wait_until_left,
+  Hand, hurry_until_left, left_at_win, lift, line_up_win, open_game, push, report, start_day,
+  start_on, wait_until_left,
 }
 
 with test_tabs
 
-// Plays Monday to the step before its end, which is a corner on step 353 if it's won.
+// Plays Monday to the step before its end.
 fn play_to_the_brink(tab: BrowserTab, is_won: Bool) {
   if is_won {
-    tap_with_left(tab, 696)
-    wait_until_left(tab, 694)
-    hurry_until_left(tab, 367 + 60)
-    wait_until_left(tab, 368)
+    line_up_win(tab)
+    hurry_until_left(tab, left_at_win + 60)
+    wait_until_left(tab, left_at_win + 1)
   } else {
     hurry_until_left(tab, 1)
-  }
-}
-
-// A pointer goes by its place, since a test that hovers over a button waits until it's enabled. A
-// key goes to whatever has the focus.
-fn push_at(tab: BrowserTab, hand: Hand, place: BoundingBox) {
-  (x, y) = (place.x + place.width / 2.0, place.y + place.height / 2.0)
-  match hand {
-    :space | :enter => tab.key_down(hand.name)
-    :mouse => {
-      tab.point_at(css("main"), x, y)
-      tab.pointer_down()
-    }
-    :finger => tab.finger_down(css("main"), x, y)
   }
 }
 
@@ -37,13 +22,13 @@ test "a press in the result's first second doesn't dismiss it, however late it's
   set_time_limit(10m)
   (hand, is_won) = (each(Hand.mouse, Hand.finger), each(true, false))
   (down, up) = each((200ms, 1200ms), (850ms, 1100ms))
-  tab = start_monday()
+  tab = start_on("monday")
   play_to_the_brink(tab, is_won)
   big_button = tab.bounding_box(css(".big"))
-  wait_until_left(tab, if is_won { 367 } else { 0 })
+  wait_until_left(tab, if is_won { left_at_win } else { 0 })
   wait(down)
   expect tab.is_disabled(css(".big"))
-  push_at(tab, hand, big_button)
+  push(tab, hand, place: big_button)
   wait(up - down)
   lift(tab, hand)
   expect report(tab)[0] == if is_won { "3,883 points" } else { "No corner, no points" }
@@ -56,16 +41,15 @@ test "a press in the result's first second doesn't dismiss it, however late it's
 type Start = in_the_round | at_once | at_the_last_moment
 
 fn expect_result_outlasts(tab: BrowserTab, hand: Hand, target: Str, start: Start) {
-  tab.click(css("#monday"))
-  tab.click("Start the meeting")
+  start_day(tab, "monday")
   play_to_the_brink(tab, true)
   place = tab.bounding_box(target)
   tab.focus(target)
-  if start == :in_the_round { push_at(tab, hand, place) }
-  wait_until_left(tab, 367)
-  if start == :at_once { push_at(tab, hand, place) }
+  if start == :in_the_round { push(tab, hand, place: place) }
+  wait_until_left(tab, left_at_win)
+  if start == :at_once { push(tab, hand, place: place) }
   wait(880ms)
-  if start == :at_the_last_moment { push_at(tab, hand, place) }
+  if start == :at_the_last_moment { push(tab, hand, place: place) }
   wait(320ms)
 
   // A press that's in good time doesn't let an earlier one through.
@@ -107,13 +91,12 @@ test "once the result is a second old, any hand works any of its ways out" {
     ("Try again", "Quick stand-up · 30 seconds"),
     (css("#friday"), "All hands · 60 seconds"),
   ] {
-    tab.click(css("#monday"))
-    tab.click("Start the meeting")
+    start_day(tab, "monday")
     play_to_the_brink(tab, true)
-    wait_until_left(tab, 367)
+    wait_until_left(tab, left_at_win)
     wait(1080ms)
     tab.focus(target)
-    push_at(tab, hand, tab.bounding_box(target))
+    push(tab, hand, place: tab.bounding_box(target))
     lift(tab, hand)
     expect tab.texts(css(".report h2")) == [heading]
   }

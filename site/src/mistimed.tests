@@ -2,17 +2,17 @@
 // for.
 import test_tabs { BrowserTab, css, wait }
 import ./player {
-  Hand, figure, hold_until_left, lift, open_game, push, report, start_monday, wait_until_left,
+  Hand, figure, left_at_win, lift, line_up_win, open_game, push, report, start_on, wait_until_left,
 }
 
 with test_tabs
 
 test "a click that comes just too late for the big button doesn't dismiss the result" {
   set_time_limit(120s)
-  tab = start_monday()
-  hold_until_left(tab, 712)
+  tab = start_on("monday")
+  line_up_win(tab)
   tab.hover(css("#hold"))
-  wait_until_left(tab, 367)
+  wait_until_left(tab, left_at_win)
   wait(100ms)
   tab.pointer_down()
   tab.pointer_up()
@@ -22,9 +22,9 @@ test "a click that comes just too late for the big button doesn't dismiss the re
 test "nothing that was meant for the game changes the page in the result's first second" {
   set_time_limit(10m)
   (is_won, width) = each((true, 1280), (true, 390), (false, 390))
-  tab = start_monday()
-  last = if is_won { 367 } else { 0 }
-  if is_won { hold_until_left(tab, 712) }
+  tab = start_on("monday")
+  last = if is_won { left_at_win } else { 0 }
+  if is_won { line_up_win(tab) }
   wait_until_left(tab, last + 1)
   tab.resize(width, 800)
   places = tab.bounding_boxes(css(".controls button"))
@@ -39,12 +39,11 @@ test "nothing that was meant for the game changes the page in the result's first
   }
 
   for place in places {
-    (x, y) = (place.x + place.width / 2.0, place.y + place.height / 2.0)
-    tab.point_at(css("main"), x, y)
-    tab.pointer_down()
-    tab.pointer_up()
-    tab.finger_down(css("main"), x, y)
-    tab.finger_up()
+    for hand in [Hand.mouse, Hand.finger] {
+      push(tab, hand, place: place)
+      lift(tab, hand)
+    }
+
     for key in ["space", "enter", "f", "p"] { tab.press(key) }
     expect tab.screen() == shown
   }
@@ -56,8 +55,8 @@ test "nothing that was meant for the game changes the page in the result's first
 
 test "a double click on Resume leaves the promised corner alone" {
   set_time_limit(120s)
-  tab = start_monday()
-  hold_until_left(tab, 712)
+  tab = start_on("monday")
+  line_up_win(tab)
   tab.click("Pause")
   tab.hover("Resume")
   for _ in 0..2 {

@@ -1,12 +1,12 @@
 import test_tabs { css, wait }
 import ./controls
-import ./player { figure, start_monday, wait_until_left }
+import ./player { figure, is_hurrying, start_on, wait_until_left }
 
 with test_tabs
 
 test "the room says when it's paused, and F does nothing then" {
   set_time_limit(120s)
-  tab = start_monday()
+  tab = start_on("monday")
   wait_until_left(tab, 696)
   tab.press("p")
   expect tab.texts(css(".room p")) == ["Paused"]
@@ -15,13 +15,13 @@ test "the room says when it's paused, and F does nothing then" {
   expect not tab.is_visible("Paused")
   wait(1s)
   expect figure(tab, "steps-left") == 696 - 24
-  expect tab.attribute("Fast-forward", "aria-pressed") == "false"
+  expect not is_hurrying(tab)
 }
 
 // The shortcuts come from the page's own list, so one that's added later is tried too.
 test "whatever is pressed during a pause, the round resumes as it was" {
   set_time_limit(240s)
-  tab = start_monday()
+  tab = start_on("monday")
   wait_until_left(tab, 710)  // From here, no second ends on the very instant of a step.
   was_hurrying = each(false, true)
   if was_hurrying { tab.press("f") }
@@ -33,7 +33,7 @@ test "whatever is pressed during a pause, the round resumes as it was" {
     wait(200ms)
     tab.press("p")
     expect tab.texts(css(".panel")) == before
-    expect tab.attribute("Fast-forward", "aria-pressed") == "{was_hurrying}"
+    expect is_hurrying(tab) == was_hurrying
 
     left = figure(tab, "steps-left")
     wait(1s)
@@ -44,7 +44,7 @@ test "whatever is pressed during a pause, the round resumes as it was" {
 
 test "the word for a pause is in the room, and below anywhere that the shape can be" {
   set_time_limit(120s)
-  tab = start_monday()
+  tab = start_on("monday")
   tab.press("p")
   for (width, height) in [(360, 550), (640, 330), (390, 800), (768, 1024), (1280, 720)] {
     tab.resize(width, height)

@@ -2,14 +2,14 @@
 import test_tabs { BrowserTab, css, wait }
 import ./pixels { gold, in_room, on_map, pink, teal, time_gone, time_left }
 import ./player {
-  figure, hold_until_left, open_game, report, start_monday, start_on, wait_until_left,
+  figure, hold_until_left, open_game, report, start_on, wait_until_left, win_monday,
 }
 
 with test_tabs
 
 test "the map marks the near misses ahead, and no corner while there's none" {
   set_time_limit(120s)
-  tab = start_monday()
+  tab = start_on("monday")
   wait_until_left(tab, 718)
   expect [90, 144, 197, 249].all(step => on_map(tab, step) == pink)
   expect [117, 353, 700].all(step => on_map(tab, step) == teal)
@@ -18,7 +18,7 @@ test "the map marks the near misses ahead, and no corner while there's none" {
 
 test "the ring shows where the next width puts the corner, and then the corner is there" {
   set_time_limit(120s)
-  tab = start_monday()
+  tab = start_on("monday")
   wait_until_left(tab, 718)
   expect on_map(tab, 353, above: 11.0).r > 150 and on_map(tab, 420, above: 11.0).r < 150
   hold_until_left(tab, 712)
@@ -87,7 +87,7 @@ test "the legend and the rules explain the rings" {
 
 test "the close-up's line goes straight on through the wall, where the real path turns" {
   set_time_limit(120s)
-  tab = start_monday()
+  tab = start_on("monday")
   wait_until_left(tab, 718)
   box = tab.bounding_box(css("#close-up"))
   unit = min(box.width / 54.0, box.height / 26.0) / 2.6
@@ -107,7 +107,7 @@ fn awake_at_table(tab: BrowserTab) -> Int {
 
 test "each near miss wakes as many people as the count says" {
   set_time_limit(120s)
-  tab = start_monday()
+  tab = start_on("monday")
   for (steps_left, watching) in [(631, 1), (630, 3), (576, 7)] {
     wait_until_left(tab, steps_left)
     expect figure(tab, "watching") == watching and awake_at_table(tab) == watching
@@ -142,11 +142,9 @@ test "those who don't fit at the table stand in the corridor, until that's full"
 
 test "the shape comes to rest in the narrowed window's corner" {
   set_time_limit(120s)
-  tab = start_monday()
+  tab = start_on("monday")
   tab.set_reduced_motion(true)
-  hold_until_left(tab, 712)
-  wait_until_left(tab, 367)
-  wait(1s)
+  win_monday(tab)
 
   // The window is now 65 by 34, and the shape is in its top right corner.
   unit = 520.0 / 66.0
@@ -157,7 +155,7 @@ test "the shape comes to rest in the narrowed window's corner" {
 
 test "as time passes, the map's corners stay where they are and the clock empties" {
   set_time_limit(120s)
-  tab = start_monday()
+  tab = start_on("monday")
   wait_until_left(tab, 600)
 
   // The line crosses a side wall on step 36 + 54i, and the top or the bottom on step 15 + 26j.
@@ -174,7 +172,7 @@ test "as time passes, the map's corners stay where they are and the clock emptie
 
 test "on a small phone, the label of a ring at the buzzer isn't cut off" {
   set_time_limit(120s)
-  tab = start_monday()
+  tab = start_on("monday")
   tab.resize(320, 640)
   wait_until_left(tab, 690)
   tab.key_down("space")

@@ -1,5 +1,5 @@
 // What the page tests do as a player would.
-import test_tabs { BrowserTab, becomes_true, css, open_tab, wait }
+import test_tabs { BoundingBox, BrowserTab, becomes_true, css, open_tab, wait }
 
 // At this rate no frame takes two steps, so a test can stop on any step that it likes.
 const careful_rate = 25
@@ -12,17 +12,16 @@ pub fn open_game() -> BrowserTab {
   tab
 }
 
-pub fn start_monday() -> BrowserTab {
-  tab = open_game()
+// Chooses a day, and starts it once the shape has taken this many steps in its lobby.
+pub fn start_day(tab: BrowserTab, day: Str, lobby: Int = 0) {
+  tab.click(css("#{day}"))
+  linger(tab, lobby)
   tab.click("Start the meeting")
-  tab
 }
 
 pub fn start_on(day: Str, lobby: Int = 0) -> BrowserTab {
   tab = open_game()
-  tab.click(css("#{day}"))
-  linger(tab, lobby)
-  tab.click("Start the meeting")
+  start_day(tab, day, lobby: lobby)
   tab
 }
 
@@ -40,6 +39,14 @@ pub fn figure(tab: BrowserTab, id: Str) -> Int {
 
 pub fn report(tab: BrowserTab) -> List<Text> { tab.texts(css(".report p")) }
 
+pub fn is_hurrying(tab: BrowserTab) -> Bool {
+  match tab.attribute("Fast-forward", "aria-pressed") {
+    some("true") => true
+    some("false") => false
+    else => panic("Fast-forward doesn't say whether it's on")
+  }
+}
+
 pub fn wait_until_left(tab: BrowserTab, steps: Int) {
   for _ in 0..100 {
     to_go = figure(tab, "steps-left") - steps
@@ -55,7 +62,7 @@ pub fn wait_until_left(tab: BrowserTab, steps: Int) {
 pub fn hurry_to_call(tab: BrowserTab) {
   tab.set_frame_rate(10)
   tab.press("f")
-  expect becomes_true(20s, () => tab.attribute("Fast-forward", "aria-pressed") == "false")
+  expect becomes_true(20s, () => not is_hurrying(tab))
   tab.set_frame_rate(careful_rate)
 }
 
@@ -76,14 +83,21 @@ pub fn hold_until_left(tab: BrowserTab, steps: Int) {
 
 pub type Hand = space | enter | mouse | finger
 
-pub fn push(tab: BrowserTab, hand: Hand) {
+// A key goes to whatever has the focus. A pointer comes down on the big button, or else in the
+// middle of `place`, whatever is there by now.
+pub fn push(tab: BrowserTab, hand: Hand, place: BoundingBox? = none) {
+  (target, x, y) = match place {
+    some(box) => (css("main"), box.x + box.width / 2.0, box.y + box.height / 2.0)
+    none => (css(".big"), 20.0, 20.0)
+  }
+
   match hand {
     :space | :enter => tab.key_down(hand.name)
     :mouse => {
-      tab.hover(css(".big"))
+      tab.point_at(target, x, y)
       tab.pointer_down()
     }
-    :finger => tab.finger_down(css(".big"), 20, 20)
+    :finger => tab.finger_down(target, x, y)
   }
 }
 
@@ -108,10 +122,25 @@ pub fn tap_with_left(tab: BrowserTab, steps: Int, hand: Hand = :space) {
   expect figure(tab, "steps-left") == steps
 }
 
+// Fast-forwards to the result, and waits until it can be left.
 pub fn sit_out(tab: BrowserTab) {
   tab.set_frame_rate(10)
   tab.press("f")
   for _ in 0..20 {
     if not tab.is_visible("Try again") or tab.is_disabled("Try again") { wait(1s) }
   }
+}
+
+// Monday's easiest win is a tap on step 24. Its corner comes on step 353, for 3,883 points and one
+// star.
+pub const left_at_win = 720 - 353
+
+pub fn line_up_win(tab: BrowserTab) {
+  tap_with_left(tab, 720 - 24)
+  wait_until_left(tab, 720 - 26)
+}
+
+pub fn win_monday(tab: BrowserTab) {
+  line_up_win(tab)
+  sit_out(tab)
 }

@@ -1,5 +1,5 @@
 import test_tabs
-import ./player { hold_until_left, hurry_to_call, start_monday, start_on, wait_until_left }
+import ./player { hold_until_left, hurry_to_call, start_on, wait_until_left }
 
 type Ear {}
 
@@ -12,7 +12,7 @@ fn pitches_heard() -> List<F64> { Speaker.play.calls.map(call => call.args.note.
 test "the page sounds a notch and each bounce, except while it's muted"
     with test_tabs, Speaker = Ear {} {
   set_time_limit(120s)
-  tab = start_monday()
+  tab = start_on("monday")
 
   // The notch is a one-star width. Then the shape meets a wall on steps 15, 35 and 41.
   hold_until_left(tab, 704)

@@ -1,6 +1,8 @@
 // Presses that are let go before the edge has moved.
 import test_tabs { BrowserTab, css, wait }
-import ./player { Hand, figure, lift, push, report, start_monday, tap_with_left, wait_until_left }
+import ./player {
+  Hand, figure, lift, push, report, sit_out, start_on, tap_with_left, wait_until_left,
+}
 
 with test_tabs
 
@@ -12,18 +14,17 @@ fn standing(tab: BrowserTab) -> (Int, Int, Text) {
 
 test "a tap between two steps narrows by one, whatever it's made with" {
   set_time_limit(240s)
-  tab = start_monday()
+  tab = start_on("monday")
   tap_with_left(tab, 696, each(Hand.all))
   wait_until_left(tab, 695)
   expect standing(tab) == (65, 2, "Corner in 328 steps")
-  tab.press("f")
-  wait(6s)
+  sit_out(tab)
   expect standing(tab) == (65, 2, "3,883 points")
 }
 
 test "a tap waits for the shape, and looks like a hold until then" {
   set_time_limit(240s)
-  tab = start_monday()
+  tab = start_on("monday")
   tap_with_left(tab, 686, each(Hand.all))
   tab.press("f")  // Like a hold, it can't be hurried.
   for left in [686, 685, 684, 683] {
@@ -41,7 +42,7 @@ test "a tap waits for the shape, and looks like a hold until then" {
 
 test "three taps spend the three adjustments, and a fourth changes nothing" {
   set_time_limit(120s)
-  tab = start_monday()
+  tab = start_on("monday")
   for (left, width, adjustments, headline) in [
     (696, 65, 2, "Corner in 328 steps"),
     (671, 64, 1, "Never"),
@@ -60,7 +61,7 @@ type Interruption = key | button | rules | away
 
 test "any pause drops a tap that's still waiting, and it's free" {
   set_time_limit(240s)
-  tab = start_monday()
+  tab = start_on("monday")
   tap_with_left(tab, 686)
   wait_until_left(tab, 685)
   match each(Interruption.all) {
@@ -85,7 +86,7 @@ test "any pause drops a tap that's still waiting, and it's free" {
 test "a new press carries on a waiting tap's hold, for one adjustment" {
   set_time_limit(240s)
   (first, second) = each((Hand.space, Hand.space), (:finger, :finger), (:mouse, :enter))
-  tab = start_monday()
+  tab = start_on("monday")
   tap_with_left(tab, 686, first)
   wait_until_left(tab, 684)
   push(tab, second)
@@ -96,7 +97,7 @@ test "a new press carries on a waiting tap's hold, for one adjustment" {
 
 test "two taps before the edge has moved are one" {
   set_time_limit(120s)
-  tab = start_monday()
+  tab = start_on("monday")
   for left in [686, 684] { tap_with_left(tab, left) }
   wait_until_left(tab, 660)
   expect standing(tab) == (65, 2, "Corner in 189 steps")
@@ -104,7 +105,7 @@ test "two taps before the edge has moved are one" {
 
 test "a touch that's canceled before the edge has moved is free, with any tap that it carried on" {
   set_time_limit(120s)
-  tab = start_monday()
+  tab = start_on("monday")
   if each(false, true) { tap_with_left(tab, 686) }
   wait_until_left(tab, 685)
   push(tab, :finger)
@@ -115,7 +116,7 @@ test "a touch that's canceled before the edge has moved is free, with any tap th
 
 test "a stray finger that's canceled doesn't drop a tap" {
   set_time_limit(120s)
-  tab = start_monday()
+  tab = start_on("monday")
   wait_until_left(tab, 686)
   push(tab, :space)
   push(tab, :finger)

@@ -1,19 +1,12 @@
 import test_tabs { BrowserTab, css, wait }
-import ./player { figure, hold_until_left, open_game, report, start_monday, start_on }
+import ./player { figure, hold_until_left, open_game, report, start_on, win_monday }
 
 with test_tabs
 
-// This corner comes on step 353, with 11 watching.
-fn win_one_star(tab: BrowserTab) {
-  hold_until_left(tab, 712)
-  tab.press("f")
-  wait(6s)
-}
-
 test "a win is remembered for its own meeting, and leads on to the next" {
   set_time_limit(120s)
-  tab = start_monday()
-  win_one_star(tab)
+  tab = start_on("monday")
+  win_monday(tab)
   tab.click("Next meeting")
   expect figure(tab, "steps-left") == 960 and tab.count(css(".best")) == 0
   tab.reload()
@@ -24,16 +17,16 @@ test "a win is remembered for its own meeting, and leads on to the next" {
 
 test "more points don't cost the stars of an earlier try" {
   set_time_limit(120s)
-  tab = start_monday()
+  tab = start_on("monday")
   tab.store(:local, "records", `{"by_meeting":{"monday":{"points":700,"stars":3}}}`)
-  win_one_star(tab)
+  win_monday(tab)
   expect tab.texts(css(".best")) == ["Your best here: 3,883 points"]
   expect tab.name_of(css("#monday .stars")) == "3 of 3 stars"
 }
 
 test "choosing another day in the middle of a hold starts it afresh" {
   set_time_limit(120s)
-  tab = start_monday()
+  tab = start_on("monday")
   tab.key_down("space")
   wait(200ms)
   tab.click(css("#friday"))
@@ -46,7 +39,7 @@ test "choosing another day in the middle of a hold starts it afresh" {
 
 test "two tabs that play at once keep each other's results" {
   set_time_limit(120s)
-  monday = start_monday()
+  monday = start_on("monday")
   hold_until_left(monday, 712)
   thursday = start_on("thursday")
   hold_until_left(thursday, 1186)
@@ -64,31 +57,31 @@ test "two tabs that play at once keep each other's results" {
 
 test "records that can't be read don't stop a win from being saved" {
   set_time_limit(120s)
-  tab = start_monday()
+  tab = start_on("monday")
   tab.store(:local, "records", `{"by_meeting":{"monday":{"points":9000,"stars":7}}}`)
-  win_one_star(tab)
+  win_monday(tab)
   tab.reload()
   expect tab.texts(css(".best")) == ["Your best here: 3,883 points"]
 }
 
 test "a corner still pays when the browser has no room to save it" {
   set_time_limit(120s)
-  tab = start_monday()
+  tab = start_on("monday")
   tab.set_storage_full(true)
-  win_one_star(tab)
+  win_monday(tab)
   expect report(tab)[0] == "3,883 points"
 }
 
 test "a tab that missed another's save doesn't write over it" {
   set_time_limit(120s)
-  tab = start_monday()
+  tab = start_on("monday")
   tab.store(
     :local,
     "records",
     `{"by_meeting":{"friday":{"points":700,"stars":3}}}`,
     is_heard: false,
   )
-  win_one_star(tab)
+  win_monday(tab)
   tab.reload()
   expect tab.name_of(css("#monday .stars")) == "1 of 3 stars"
   expect tab.name_of(css("#friday .stars")) == "3 of 3 stars"
@@ -113,7 +106,7 @@ test "one day's damaged record costs no other day its best, even after the next 
   tab.reload()
   expect stars_by_day(tab) == ["3", "0", "0", "0", "2"]
   tab.click("Start the meeting")
-  win_one_star(tab)
+  win_monday(tab)
   expect report(tab)[0] == "3,883 points"
   tab.reload()
   expect stars_by_day(tab) == ["3", "0", "0", "0", "2"]
@@ -129,9 +122,9 @@ test "one day's damaged record costs no other day its best, even after the next 
 test "records that can't be read at all are set aside at the next save" {
   set_time_limit(240s)
   text = each(`{"by_meeting":{"friday":{"points":9000,"sta`, `{"by_meeting":"many"}`)
-  tab = start_monday()
+  tab = start_on("monday")
   tab.store(:local, "records", text)
-  win_one_star(tab)
+  win_monday(tab)
   tab.reload()
   expect stars_by_day(tab) == ["1", "0", "0", "0", "0"]
   expect tab.stored(:local, "records.unread") == text
