@@ -47,40 +47,6 @@ test "a corner after the meeting pays nothing, however many are watching" {
   expect tab.texts(css(".figures dd")) == ["720", "1", "3"]
 }
 
-test "muting lasts through a reload" {
-  set_time_limit(120s)
-  tab = open_game()
-  tab.click("Mute")
-  tab.reload()
-  expect tab.is_visible("Unmute")
-  tab.press("m")
-  expect tab.is_visible("Mute")
-}
-
-test "reading the rules pauses the meeting" {
-  set_time_limit(120s)
-  tab = start_on("monday")
-  wait_until_left(tab, 712)
-  tab.click("How to play")
-  tab.press("p")
-  wait(2s)
-  tab.click("Got it")
-  expect figure(tab, "steps-left") == 712
-  tab.click("Resume")
-  wait_until_left(tab, 705)
-}
-
-test "the page fits a small phone, and the button stays under the finger" {
-  set_time_limit(120s)
-  tab = start_on("monday")
-  tab.resize(340, 720)
-  before = tab.bounding_box(css("#hold"))
-  hold_until_left(tab, 712)
-  wait(500ms)
-  expect tab.bounding_box(css("#hold")) == before and before.y + before.height <= 720.0
-  expect not tab.overflows_horizontally(css("html"))
-}
-
 test "the page survives being used at random" {
   set_time_limit(240s)
   tab = open_game()

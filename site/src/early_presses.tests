@@ -2,7 +2,8 @@
 import test_tabs { BrowserTab, css, wait }
 import ./game { Game }
 import ./player {
-  Hand, figure, is_hurrying, lift, open_game, push, report, start_day, start_on, wait_until_left,
+  Hand, figure, is_hurrying, lift, line_up_win, open_game, push, report, start_day, start_on,
+  wait_until_left,
 }
 
 with test_tabs
@@ -193,4 +194,52 @@ test "a pause or another day drops an early press that's still down" {
   expect left - figure(tab, "steps-left") >= 9
   wait(600ms)
   expect tab.is_visible("Hold to narrow") and figure(tab, "adjustments") == 3
+}
+
+test "a double click on Resume leaves the promised corner alone" {
+  set_time_limit(120s)
+  tab = start_on("monday")
+  line_up_win(tab)
+  tab.click("Pause")
+  tab.hover("Resume")
+  for _ in 0..2 {
+    tab.pointer_down()
+    wait(80ms)
+    tab.pointer_up()
+    wait(80ms)
+  }
+
+  wait_until_left(tab, 690)
+  expect report(tab)[0] == "Corner in 323 steps" and figure(tab, "adjustments") == 2
+}
+
+fn push_big_button(tab: BrowserTab, hand: Hand, time: Duration) {
+  push(tab, hand)
+  wait(time)
+  lift(tab, hand)
+}
+
+test "whatever sets the clock going, a second click is free and a hold still narrows" {
+  set_time_limit(10m)
+  (hand, is_resuming) = (each(Hand.mouse, Hand.finger), each(false, true))
+  tab = open_game()
+  for (gap, time_down, spent) in [
+    (40ms, 60ms, 0),
+    (280ms, 160ms, 0),
+    (40ms, 600ms, 1),
+    (560ms, 60ms, 1),
+  ] {
+    tab.click(css("#monday"))
+    if is_resuming {
+      tab.click("Start the meeting")
+      wait(2s)
+      tab.click("Pause")
+    }
+
+    push_big_button(tab, hand, 60ms)
+    wait(gap)
+    push_big_button(tab, hand, time_down)
+    wait(1s)
+    expect tab.is_visible("Hold to narrow") and figure(tab, "adjustments") == 3 - spent
+  }
 }

@@ -1,4 +1,4 @@
-// Presses that were meant for the round, and are still down when its result can be dismissed.
+// Presses that begin during the round or in the second after it, and mustn't dismiss its result.
 import test_tabs { BrowserTab, css, wait }
 import ./player {
   Hand, hurry_until_left, left_at_win, lift, line_up_win, open_game, push, report, start_day,
@@ -100,4 +100,64 @@ test "once the result is a second old, any hand works any of its ways out" {
     lift(tab, hand)
     expect tab.texts(css(".report h2")) == [heading]
   }
+}
+
+test "a click that comes just too late for the big button doesn't dismiss the result" {
+  set_time_limit(120s)
+  tab = start_on("monday")
+  line_up_win(tab)
+  tab.hover(css("#hold"))
+  wait_until_left(tab, left_at_win)
+  wait(100ms)
+  tab.pointer_down()
+  tab.pointer_up()
+  expect report(tab)[0] == "3,883 points"
+}
+
+test "nothing that was meant for the game changes the page in the result's first second" {
+  set_time_limit(10m)
+  (is_won, width) = each((true, 1280), (true, 390), (false, 390))
+  tab = start_on("monday")
+  last = if is_won { left_at_win } else { 0 }
+  if is_won { line_up_win(tab) }
+  wait_until_left(tab, last + 1)
+  tab.resize(width, 800)
+  places = tab.bounding_boxes(css(".controls button"))
+  wait_until_left(tab, last)
+  shown = tab.screen()
+  wait(700ms)
+
+  // Space is the big button wherever the focus was left.
+  for focused in [css("#monday"), css("#friday"), "Mute", "How to play"] {
+    tab.press_in(focused, "space")
+    expect tab.screen() == shown
+  }
+
+  for place in places {
+    for hand in [Hand.mouse, Hand.finger] {
+      push(tab, hand, place: place)
+      lift(tab, hand)
+    }
+
+    for key in ["space", "enter", "f", "p"] { tab.press(key) }
+    expect tab.screen() == shown
+  }
+
+  wait(400ms)
+  tab.click("Try again")
+  expect tab.is_visible("Start the meeting")
+}
+
+test "a key that's held past the end doesn't dismiss the result" {
+  set_time_limit(120s)
+  tab = start_on("monday")
+  tab.key_down("space")
+  wait_until_left(tab, 100)
+  expect report(tab) == ["Width 36", "That's as narrow as it goes."]
+  wait(7s)
+  tab.key_repeat("space")
+  tab.key_up("space")
+  expect report(tab)[0] == "No corner, no points"
+  tab.press("space")
+  expect tab.is_visible("Start the meeting")
 }

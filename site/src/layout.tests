@@ -1,7 +1,7 @@
 // What has to be on the screen, at every size that the game is meant for.
 import test_tabs { BoundingBox, BrowserTab, css, wait }
 import ./player {
-  hold_until_left, hurry_to_call, hurry_until_left, linger, open_game, report, sit_out,
+  hold_until_left, hurry_to_call, hurry_until_left, linger, open_game, report, sit_out, start_on,
   tap_with_left, wait_until_left,
 }
 
@@ -210,4 +210,15 @@ test "the rules can be read to their end on a short screen" {
   expect is_inside(tab.bounding_box("Got it"), screen)
   tab.click("Got it")
   expect faults_at(tab, width, height).is_empty()
+}
+
+test "the page fits a small phone, and the button stays under the finger" {
+  set_time_limit(120s)
+  tab = start_on("monday")
+  tab.resize(340, 720)
+  before = tab.bounding_box(css("#hold"))
+  hold_until_left(tab, 712)
+  wait(500ms)
+  expect tab.bounding_box(css("#hold")) == before and before.y + before.height <= 720.0
+  expect not tab.overflows_horizontally(css("html"))
 }

@@ -1,6 +1,7 @@
+// Pausing, by the button or the key, by opening the rules, and by leaving the tab.
 import test_tabs { css, wait }
 import ./controls
-import ./player { figure, is_hurrying, start_on, wait_until_left }
+import ./player { figure, is_hurrying, open_game, report, start_on, wait_until_left }
 
 with test_tabs
 
@@ -56,4 +57,64 @@ test "the word for a pause is in the room, and below anywhere that the shape can
     expect word.y + word.height <= room.y + room.height
     expect room.x <= word.x and word.x + word.width <= room.x + room.width
   }
+}
+
+test "a pause locks the width and stops the clock, and resuming spends nothing" {
+  set_time_limit(120s)
+  tab = start_on("monday")
+  tab.key_down("space")
+  wait_until_left(tab, 712)
+  tab.press("p")
+  tab.key_repeat("space")
+  tab.key_up("space")
+  wait(2s)
+  expect report(tab)[0] == "Corner in 345 steps"
+  tab.press("space")
+  wait_until_left(tab, 700)
+  expect report(tab)[0] == "Corner in 333 steps" and figure(tab, "adjustments") == 2
+}
+
+test "leaving the tab in the middle of a hold pauses the meeting" {
+  set_time_limit(120s)
+  tab = start_on("monday")
+  tab.key_down("space")
+  wait_until_left(tab, 712)
+  tab.hide()
+  tab.show()
+  wait(2s)
+  expect tab.is_visible("Resume") and report(tab)[0] == "Corner in 345 steps"
+}
+
+test "reading the rules pauses the meeting" {
+  set_time_limit(120s)
+  tab = start_on("monday")
+  wait_until_left(tab, 712)
+  tab.click("How to play")
+  tab.press("p")
+  wait(2s)
+  tab.click("Got it")
+  expect figure(tab, "steps-left") == 712
+  tab.click("Resume")
+  wait_until_left(tab, 705)
+}
+
+test "opening the rules in the middle of a hold locks the width" {
+  set_time_limit(120s)
+  tab = start_on("monday")
+  tab.key_down("space")
+  wait_until_left(tab, 712)
+  tab.click("How to play")
+  tab.click("Got it")
+  tab.click("Resume")
+  wait_until_left(tab, 700)
+  expect report(tab)[0] == "Corner in 333 steps"
+}
+
+test "reading the rules before the meeting doesn't start it paused" {
+  set_time_limit(120s)
+  tab = open_game()
+  tab.click("How to play")
+  tab.click("Got it")
+  tab.click("Start the meeting")
+  wait_until_left(tab, 715)
 }

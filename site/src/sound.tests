@@ -1,5 +1,5 @@
 import test_tabs
-import ./player { hold_until_left, hurry_to_call, start_on, wait_until_left }
+import ./player { hold_until_left, hurry_to_call, open_game, start_on, wait_until_left }
 
 type Ear {}
 
@@ -23,6 +23,16 @@ test "the page sounds a notch and each bounce, except while it's muted"
   tab.press("m")
   wait_until_left(tab, 678)
   expect pitches_heard() == [10.0, -10.0, -10.0]
+}
+
+test "muting lasts through a reload" with test_tabs {
+  set_time_limit(120s)
+  tab = open_game()
+  tab.click("Mute")
+  tab.reload()
+  expect tab.is_visible("Unmute")
+  tab.press("m")
+  expect tab.is_visible("Mute")
 }
 
 test "each kind of call has its own tune" with test_tabs, Speaker = Ear {} {
