@@ -1,6 +1,8 @@
 // Saving each day's best in the browser.
 import test_tabs { BrowserTab, css, wait }
-import ./player { hold_until_left, open_game, report, start_on, win_monday }
+import ./player {
+  figure, hold_until_left, open_game, report, sit_out, start_on, wait_until_left, win_monday,
+}
 
 with test_tabs
 
@@ -11,6 +13,20 @@ test "more points don't cost the stars of an earlier try" {
   win_monday(tab)
   expect tab.texts(css(".best")) == ["Your best here: 3,883 points"]
   expect tab.name_of(css("#monday .stars")) == "3 of 3 stars"
+}
+
+test "more stars don't cost the points of an earlier try" {
+  set_time_limit(120s)
+  tab = start_on("monday")
+  tab.store(:local, "records", `{"by_meeting":{"monday":{"points":9000,"stars":1}}}`)
+  wait_until_left(tab, 720 - 24)
+  hold_until_left(tab, 720 - 153)
+  expect tab.name_of(css("#room")) == "A shape bounces in a window that's 57 by 34."
+  sit_out(tab)
+  expect report(tab)[0] == "4,109 points" and figure(tab, "steps-left") == 720 - 587
+  expect tab.name_of(css(".report .stars")) == "2 of 3 stars"
+  expect tab.texts(css(".best")) == ["Your best here: 9,000 points"]
+  expect tab.name_of(css("#monday .stars")) == "2 of 3 stars"
 }
 
 test "two tabs that play at once keep each other's results" {

@@ -1,6 +1,7 @@
 // Holding the big button, by key, mouse or finger.
-import test_tabs { css }
-import ./player { figure, hold_until_left, report, start_on, wait_until_left }
+import test_tabs { css, wait }
+import ./pixels { has_ring }
+import ./player { figure, hold_until_left, push, report, start_on, wait_until_left }
 
 with test_tabs
 
@@ -10,6 +11,26 @@ test "there are three adjustments, and a fourth hold changes nothing" {
   for left in [718, 716, 714, 700] { hold_until_left(tab, left) }
   expect tab.is_visible("No adjustments left") and figure(tab, "adjustments") == 0
   expect tab.name_of(css("#room")) == "A shape bounces in a window that's 63 by 34."
+}
+
+test "at the narrowest width there are no rings, and another press changes nothing" {
+  set_time_limit(120s)
+  tab = start_on("monday")
+  wait_until_left(tab, 720 - 48)
+  hold_until_left(tab, 720 - 600)
+  for is_pressed in [false, true] {
+    if is_pressed {
+      push(tab, :space)
+      wait(1s)
+    }
+
+    expect tab.name_of(css("#room")) == "A shape bounces in a window that's 36 by 34."
+    expect report(tab)[0] == "Never" and figure(tab, "adjustments") == 2
+    expect tab.texts(css(".big")) == ["It won't go narrower"]
+
+    // This stops short of the deadline, which is white too.
+    for step in 600..715 by 5 { expect not has_ring(tab, step, 720) }
+  }
 }
 
 test "a pointer that's let go off the button still locks the width" {

@@ -161,3 +161,26 @@ test "a key that's held past the end doesn't dismiss the result" {
   tab.press("space")
   expect tab.is_visible("Start the meeting")
 }
+
+test "Mute and the rules work in the result's first second, and leave it up" {
+  set_time_limit(120s)
+  tab = start_on("monday")
+  play_to_the_brink(tab, true)
+  wait_until_left(tab, left_at_win)
+  wait(200ms)
+  always(
+    () => tab.has_text(css(".report"), "3,883 points"),
+    () => {
+      tab.click("Mute")
+      expect tab.is_visible("Unmute")
+      tab.press("m")
+      expect tab.is_visible("Mute")
+      wait(200ms)
+      expect tab.is_disabled("Next meeting")
+      tab.click("How to play")
+      expect tab.is_visible("Hit a corner as late as you dare.")
+      wait(1s)
+      tab.click("Got it")
+    },
+  )
+}

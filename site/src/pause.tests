@@ -98,6 +98,19 @@ test "reading the rules pauses the meeting" {
   wait_until_left(tab, 705)
 }
 
+test "closing the rules with Escape leaves the meeting paused" {
+  set_time_limit(120s)
+  tab = start_on("monday")
+  wait_until_left(tab, 720 - 24)
+  tab.click("How to play")
+  expect tab.is_visible(css(".help"))
+  tab.press("escape")
+  wait(1s)
+  expect not tab.is_visible(css(".help"))
+  expect tab.texts(css(".room p")) == ["Paused"] and tab.texts(css(".big")) == ["Resume"]
+  expect figure(tab, "steps-left") == 696 and figure(tab, "adjustments") == 3
+}
+
 test "opening the rules in the middle of a hold locks the width" {
   set_time_limit(120s)
   tab = start_on("monday")

@@ -1,6 +1,6 @@
 // These read pixels back from the canvases, at places that are worked out by hand.
 import test_tabs { BrowserTab, css, wait }
-import ./pixels { gold, in_room, on_map, pink, teal, time_gone, time_left }
+import ./pixels { gold, has_ring, in_room, on_map, pink, teal, time_gone, time_left }
 import ./player {
   figure, hold_until_left, open_game, report, start_on, wait_until_left, win_monday,
 }
@@ -24,11 +24,6 @@ test "the ring shows where the next width puts the corner, and then the corner i
   hold_until_left(tab, 712)
   expect on_map(tab, 353) == gold and on_map(tab, 100) == teal and on_map(tab, 450) != teal
   expect tab.name_of(css("#map")) == "The line meets a corner on step 353 of 720."
-}
-
-fn has_ring(tab: BrowserTab, step: Int, length: Int) -> Bool {
-  color = on_map(tab, step, length, above: 11.0)
-  min(color.r, color.b) > 150
 }
 
 test "three widths each have a ring, and holding until the third brings its corner" {

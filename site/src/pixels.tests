@@ -17,6 +17,12 @@ pub fn on_map(tab: BrowserTab, step: Int, length: Int = 720, above: F64 = 0.0) -
   tab.color_at(css("#map"), x, (box.height - 24.0) / 2.0 - above)
 }
 
+// Whether the top of a white ring is over this step.
+pub fn has_ring(tab: BrowserTab, step: Int, length: Int) -> Bool {
+  color = on_map(tab, step, length, above: 11.0)
+  min(color.r, color.b) > 150
+}
+
 // The color at a point of the room, which is 960 by 500 and is centered on its canvas.
 pub fn in_room(tab: BrowserTab, x: F64, y: F64) -> TestColor {
   box = tab.bounding_box(css("#room"))
