@@ -2,7 +2,8 @@
 """Checks on the built site, of what Stet's page tests can't cause or observe."""
 import time
 
-from chromium import open_page
+from checks import run_checks
+from player import DAYS, open_game, pause, start, wait_for_button
 
 # `loudness()` is the highest sample that went to the speakers in the last 0.7 seconds or so.
 MICROPHONE = """
@@ -76,29 +77,29 @@ RECORDER = """
 
 
 def losing_the_focus_locks_the_width_and_pauses():
-    with open_page() as page:
-        page.start("monday")
+    with open_game() as page:
+        start(page, "monday")
         page.key_down(" ")
-        page.play(0.4)
-        page.wait_for_button("Release to lock")
+        page.play(0.3)
+        wait_for_button(page, "Release to lock")
 
         # A frame takes the focus as another window would, and the tab stays in view.
         page.run("document.body.appendChild(document.createElement('iframe')).contentWindow.focus()")
-        page.wait_for_button("Resume")
+        wait_for_button(page, "Resume")
         page.play(3)
         assert "65 by 34" in page.run("document.querySelector('#room').ariaLabel")
 
 
 def only_the_main_mouse_button_holds():
-    with open_page() as page:
-        page.start("monday")
+    with open_game() as page:
+        start(page, "monday")
         time.sleep(0.6)  # After this, a press isn't half of a double click.
         box = page.run("document.querySelector('#hold').getBoundingClientRect().toJSON()")
         at = {"x": box["x"] + 20, "y": box["y"] + 20, "clickCount": 1}
         for button, label in [("right", "Hold to narrow"), ("left", "Release to lock")]:
             page.call("Input.dispatchMouseEvent", type="mousePressed", button=button, **at)
             page.play(0.3)
-            page.wait_for_button(label)
+            wait_for_button(page, label)
             page.call("Input.dispatchMouseEvent", type="mouseReleased", button=button, **at)
 
 
@@ -113,18 +114,17 @@ def expect_sound(page):
 
 
 def a_bounce_reaches_the_speakers():
-    with open_page(MICROPHONE) as page:
-        page.start("monday")
+    with open_game(MICROPHONE) as page:
+        start(page, "monday")
         expect_sound(page)
 
 
 def sound_comes_back_after_the_browser_suspends_it():
-    with open_page(MICROPHONE) as page:
-        page.start("friday")
+    with open_game(MICROPHONE) as page:
+        start(page, "friday")
         expect_sound(page)
-        for go_on in [lambda: page.press("p"), lambda: page.press(" "), lambda: page.start("monday")]:
-            page.press("p")
-            page.wait_for_button("Resume")
+        for go_on in [lambda: page.press("p"), lambda: page.press(" "), lambda: start(page, "monday")]:
+            pause(page)
             page.run("audio.suspend()")
             go_on()
             expect_sound(page)
@@ -133,18 +133,18 @@ def sound_comes_back_after_the_browser_suspends_it():
 def the_game_plays_where_sound_is_missing_or_refused():
     refusal = "AudioContext = function () { throw new DOMException('', 'NotSupportedError') }"
     for setup in ["delete window.AudioContext", refusal]:
-        with open_page(setup) as page:
-            page.start("monday")
+        with open_game(setup) as page:
+            start(page, "monday")
             page.play(31)
-            page.wait_for_button("Try again")
+            wait_for_button(page, "Try again")
 
 
 def every_word_lands_inside_its_canvas():
-    with open_page(PROOFREADER) as page:
+    with open_game(PROOFREADER) as page:
         # On Monday and Wednesday, this hold brings the ring to within four steps of the end.
-        for day in ["monday", "tuesday", "wednesday", "thursday", "friday"]:
-            page.start(day)
-            page.play(1.4 if day == "monday" else 1.6)
+        for day in DAYS:
+            start(page, day)
+            page.play(1.3 if day == "monday" else 1.6)
             page.key_down(" ")
             for _ in range(46):
                 page.play(2)
@@ -158,15 +158,9 @@ def every_word_lands_inside_its_canvas():
 
 def thursday_on_film(lobby):
     """The frames up to step 1,260, with a hold from 24 to 160 and one from 912 through the call."""
-    with open_page(RECORDER) as page:
-        calm = {"name": "prefers-reduced-motion", "value": "reduce"}  # Nobody sways to their own time.
-        page.call("Emulation.setEmulatedMedia", features=[calm])
-        page.play(0.1)
-        page.run("document.querySelector('#thursday').click()")
-        page.run(f"run_frames({lobby} / 1.5, 62.5)")
-        page.wait_for("document.activeElement.id == 'start'")
-        page.press(" ")
-        page.wait_for_button("Hold to narrow")
+    with open_game(RECORDER) as page:
+        page.emulate_media({"prefers-reduced-motion": "reduce"})  # Nobody sways to their own time.
+        start(page, "thursday", lobby)
         frames = page.run("record(16)")
         for change, count in [(page.key_down, 91), (page.key_up, 501), (page.key_down, 59), (page.key_up, 173)]:
             change(" ")
@@ -198,7 +192,7 @@ def nothing_gives_a_call_away_and_then_the_pictures_say_it():
         assert steps_showing(frames, words) == expected, (words, steps_showing(frames, words))
 
 
-for check in [
+run_checks(
     losing_the_focus_locks_the_width_and_pauses,
     only_the_main_mouse_button_holds,
     a_bounce_reaches_the_speakers,
@@ -206,6 +200,4 @@ for check in [
     the_game_plays_where_sound_is_missing_or_refused,
     every_word_lands_inside_its_canvas,
     nothing_gives_a_call_away_and_then_the_pictures_say_it,
-]:
-    print(check.__name__, flush=True)
-    check()
+)

@@ -71,8 +71,8 @@ class Page:
             assert time.monotonic() < deadline, f"this never came true: {condition}"
             time.sleep(0.02)
 
-    def wait_for_button(self, label):
-        self.wait_for(f"document.querySelector('.big')?.textContent == {json.dumps(label)}")
+    def emulate_media(self, features):
+        self.call("Emulation.setEmulatedMedia", features=[{"name": k, "value": v} for k, v in features.items()])
 
     def resize(self, width, height, scale=1):
         self.call(
@@ -93,12 +93,6 @@ class Page:
     def press(self, key):
         self.key_down(key)
         self.key_up(key)
-
-    def start(self, day):
-        self.run(f"document.querySelector('#{day}').click()")
-        self.wait_for("document.activeElement.id == 'start'")
-        self.press(" ")
-        self.wait_for_button("Hold to narrow")
 
 
 def find_chromium():
@@ -143,7 +137,6 @@ def open_page(setup=""):
             )
             page.call("Page.addScriptToEvaluateOnNewDocument", source=FRAMES_ON_DEMAND + setup)
             page.call("Page.navigate", url=f"http://127.0.0.1:{server.server_port}/")
-            page.wait_for_button("Start the meeting")
             yield page
         finally:
             server.shutdown()

@@ -5,7 +5,8 @@ import itertools
 import json
 import math
 
-from chromium import open_page
+from checks import run_checks
+from player import DAYS, open_game, start, wait_for_button
 
 THEMES = ["light", "dark"]
 
@@ -28,9 +29,8 @@ window.cut_out = async (png, selector) => {
 
 @contextlib.contextmanager
 def open_in_high_contrast(theme, screen=(1280, 720), setup=""):
-    with open_page(SCISSORS + setup) as page:
-        features = {"forced-colors": "active", "prefers-color-scheme": theme}
-        page.call("Emulation.setEmulatedMedia", features=[{"name": k, "value": v} for k, v in features.items()])
+    with open_game(SCISSORS + setup) as page:
+        page.emulate_media({"forced-colors": "active", "prefers-color-scheme": theme})
         page.resize(*screen, scale=2)
         yield page
 
@@ -76,25 +76,25 @@ def stars_seen(page, within):
 def one_star_or_none_doesnt_look_like_three():
     for theme in THEMES:
         with open_in_high_contrast(theme) as page:
-            page.start("monday")
-            page.play(1.1)
+            start(page, "monday")
+            page.play(1)
             page.press(" ")
             page.play(0.2)
             assert stars_seen(page, ".report") == [1], theme
             assert stars_seen(page, ".week") == [0, 0, 0, 0, 0], theme
             page.press("f")
             page.play(7)
-            page.wait_for_button("Next meeting")
+            wait_for_button(page, "Next meeting")
             assert stars_seen(page, ".report") == [1], theme
             assert stars_seen(page, ".week") == [1, 0, 0, 0, 0], theme
-            page.start("tuesday")
+            start(page, "tuesday")
             assert stars_seen(page, ".week") == [1, 0, 0, 0, 0], theme
             corner, too_late, *_ = pictures_of(page, ".map figcaption b")
             assert set(colors_in(corner)) != set(colors_in(too_late)), theme
 
 
 def every_row_shows_the_stars_that_screen_readers_are_told():
-    bests = {day: {"points": 1, "stars": stars} for stars, day in enumerate(["monday", "tuesday", "wednesday", "thursday"])}
+    bests = {day: {"points": 1, "stars": stars} for stars, day in enumerate(DAYS[:4])}
     setup = f"localStorage.records = '{json.dumps({'by_meeting': bests})}';"
     for theme, screen in itertools.product(THEMES, [(1280, 720), (360, 550)]):
         with open_in_high_contrast(theme, screen, setup) as page:
@@ -102,21 +102,21 @@ def every_row_shows_the_stars_that_screen_readers_are_told():
                 told = page.run("[...document.querySelectorAll('.stars')].map(row => parseInt(row.ariaLabel))")
                 assert stars_seen(page, "main") == told == list(expected), (theme, screen, told)
 
-            for day in ["monday", "tuesday", "wednesday", "thursday"]:
-                page.start(day)
+            for day in DAYS[:4]:
+                start(page, day)
                 expect_stars(0, 1, 2, 3, 0)
 
             # A forecast and then a result of two stars, and then of three.
-            for day, wait, hold, stars, monday in [("thursday", 1.7, 0.5, 2, 0), ("monday", 0, 11, 3, 3)]:
-                page.start(day)
+            for day, wait, held, stars, monday in [("thursday", 1.6, 0.5, 2, 0), ("monday", 0, 11, 3, 3)]:
+                start(page, day)
                 page.play(wait)
                 page.key_down(" ")
-                page.play(hold)
+                page.play(held)
                 page.key_up(" ")
                 expect_stars(0, 1, 2, 3, 0, stars)
                 page.press("f")
                 page.play(12)
-                page.wait_for_button("Next meeting")
+                wait_for_button(page, "Next meeting")
                 expect_stars(monday, 1, 2, 3, 0, stars)
 
 
@@ -131,10 +131,8 @@ def each_mark_in_the_legend_has_its_color_on_the_map():
                 assert stands_out(on_map, background_of(mark)), (theme, color)
 
 
-for check in [
+run_checks(
     one_star_or_none_doesnt_look_like_three,
     every_row_shows_the_stars_that_screen_readers_are_told,
     each_mark_in_the_legend_has_its_color_on_the_map,
-]:
-    print(check.__name__, flush=True)
-    check()
+)

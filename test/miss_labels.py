@@ -2,12 +2,15 @@
 """Reads the near misses and their labels back from the built site's map."""
 import itertools
 
-from chromium import open_page
+from checks import run_checks
+from player import hold, hurry_through_calls, open_game, pause, start
 from surveyor import SURVEYOR, is_inside, overlap
-
 
 # The first has the smallest map that labels its near misses, and the second a wider one as low.
 SCREENS = [(584, 550), (1024, 330), (1024, 768), (1280, 720)]
+
+# After a lobby of this many steps, a meeting runs over as often as it can.
+RUNS_OVER_MOST = 2
 
 
 def grown(box, by):
@@ -56,32 +59,12 @@ def labeled_dots(seen):
     return sorted(found)
 
 
-def start_after_a_lobby_of_two(page, day):
-    """The meeting then runs over as often as it can."""
-    page.play(0.1)
-    page.run(f"document.querySelector('#{day}').click()")
-    page.wait_for("document.activeElement.id == 'start'")
-    page.run("run_frames(1, 84)")
-    page.press(" ")
-    page.wait_for_button("Hold to narrow")
-
-
-def hurry_through_calls(page, calls):
-    for _ in range(calls):  # Each one switches Fast-forward off.
-        page.press("f")
-        page.run("play_while_hurrying()")
-
-
 def friday_on_step_1500(page, press, release):
-    start_after_a_lobby_of_two(page, "friday")
-    page.run(f"play_until_left({1440 - press})")
-    page.key_down(" ")
-    page.run(f"play_until_left({1440 - release})")
-    page.key_up(" ")
+    start(page, "friday", lobby=RUNS_OVER_MOST)
+    hold(page, 1440 - press, 1440 - release)
     hurry_through_calls(page, 2)
     assert page.run("steps_left()") == 2160 - 1500
-    page.press("p")
-    page.wait_for_button("Resume")
+    pause(page)
 
 
 def steps_and_labels(page, screen):
@@ -93,14 +76,14 @@ def steps_and_labels(page, screen):
 
 def near_misses_that_come_in_pairs_have_their_own_labels():
     pairs = [[(step, "+4"), (step + 33, "+2")] for step in [455, 743, 1031, 1319, 1607, 1895]]
-    with open_page(SURVEYOR) as page:
+    with open_game(SURVEYOR) as page:
         friday_on_step_1500(page, 24, 370)
         for screen in [(1024, 768), (639, 550), (1280, 720)]:
             assert steps_and_labels(page, screen) == sum(pairs, [(236, "+2")]), screen
 
 
 def the_most_crowded_maps_have_every_label():
-    with open_page(SURVEYOR) as page:
+    with open_game(SURVEYOR) as page:
         # Width 48 misses on every pass, and the other two miss on the last pass before their corner.
         for press, release, count, last in [(4, 317, 52, None), (4, 309, None, 1570), (64, 389, None, 1607)]:
             friday_on_step_1500(page, press, release)
@@ -115,10 +98,10 @@ def every_label_can_be_read_through_a_hold():
     # A hold from the start has the next call on the map, and one after the last call the longest meeting.
     holds = [("monday", 0), ("tuesday", 0), ("tuesday", 1), ("wednesday", 0), ("wednesday", 1)]
     holds += itertools.product(["thursday", "friday"], [0, 2])
-    with open_page(SURVEYOR) as page:
+    with open_game(SURVEYOR) as page:
         for screen, (day, calls) in itertools.product(SCREENS, holds):
             page.resize(*screen)
-            start_after_a_lobby_of_two(page, day)
+            start(page, day, lobby=RUNS_OVER_MOST)
             hurry_through_calls(page, calls)
             page.key_down(" ")
 
@@ -128,10 +111,8 @@ def every_label_can_be_read_through_a_hold():
             assert sum(len(labeled_dots(seen)) for seen in maps) > 50, (day, screen)
 
 
-for check in [
+run_checks(
     near_misses_that_come_in_pairs_have_their_own_labels,
     the_most_crowded_maps_have_every_label,
     every_label_can_be_read_through_a_hold,
-]:
-    print(check.__name__, flush=True)
-    check()
+)

@@ -3,7 +3,8 @@
 import itertools
 import math
 
-from chromium import open_page
+from checks import run_checks
+from player import DAYS, hold, open_game, pause, play_until_left, start
 from surveyor import SURVEYOR, is_inside, overlap
 
 # The last is the lowest map that's wide enough to label its near misses.
@@ -21,8 +22,8 @@ def labeled_rings(seen):
         assert is_inside(backing, [0, 0, seen["width"], seen["height"]]), seen
         assert not any(overlap(backing, box) for box in others), seen
         top = ((backing[0] + backing[2]) / 2, backing[1])
-        [start] = [line[0] for line in seen["lines"] if math.dist(line[-1], top) < 0.5]
-        [ring] = [r for r in seen["rings"] if math.dist(start, (r["x"], r["y"] + r["radius"])) < 1.5]
+        [foot] = [line[0] for line in seen["lines"] if math.dist(line[-1], top) < 0.5]
+        [ring] = [r for r in seen["rings"] if math.dist(foot, (r["x"], r["y"] + r["radius"])) < 1.5]
         found.append((label["text"], ring["x"]))
 
     # The labels are in their rings' order, so their lines don't cross.
@@ -31,7 +32,7 @@ def labeled_rings(seen):
 
 
 def each_label_is_joined_to_the_ring_on_its_step():
-    with open_page(SURVEYOR) as page:
+    with open_game(SURVEYOR) as page:
         for day, length, release, look, expected in [
             ("wednesday", 1080, None, 24, [("79", 451)]),
             ("wednesday", 1080, 67, 168, [("74", 616), ("75", 748), ("76", 1012)]),
@@ -39,15 +40,11 @@ def each_label_is_joined_to_the_ring_on_its_step():
             ("thursday", 1200, 170, 404, [("70", 1004), ("71", 1074), ("69", 1109)]),
             ("wednesday", 1080, 103, 400, [("72, 71", 484), ("73", 913)]),
         ]:
-            page.start(day)
+            start(page, day)
             if release:
-                page.run(f"play_until_left({length - 24})")
-                page.key_down(" ")
-                page.run(f"play_until_left({length - release})")
-                page.key_up(" ")
-            page.run(f"play_until_left({length - look})")
-            page.press("p")
-            page.wait_for_button("Resume")
+                hold(page, length - 24, length - release)
+            play_until_left(page, length - look)
+            pause(page)
             for screen in SCREENS:
                 page.resize(*screen)
                 seen = page.run("map_after(20)")
@@ -57,10 +54,10 @@ def each_label_is_joined_to_the_ring_on_its_step():
 
 
 def every_label_can_be_read_through_a_hold_and_after_it():
-    with open_page(SURVEYOR) as page:
-        for screen, day in itertools.product(SCREENS, ["monday", "tuesday", "wednesday", "thursday", "friday"]):
+    with open_game(SURVEYOR) as page:
+        for screen, day in itertools.product(SCREENS, DAYS):
             page.resize(*screen)
-            page.start(day)
+            start(page, day)
             page.play(1)
             page.key_down(" ")
             maps = [page.run("map_after(100)") for _ in range(90)]
@@ -69,9 +66,7 @@ def every_label_can_be_read_through_a_hold_and_after_it():
             assert sum(len(labeled_rings(seen)) for seen in maps) > 50, (day, screen)
 
 
-for check in [
+run_checks(
     each_label_is_joined_to_the_ring_on_its_step,
     every_label_can_be_read_through_a_hold_and_after_it,
-]:
-    print(check.__name__, flush=True)
-    check()
+)

@@ -39,14 +39,9 @@ SURVEYOR = """
     const { clientWidth: width, clientHeight: height } = document.querySelector('#map')
     map = { width, height, dots: [], rings: [], lines: [], backings: [], labels: [], words: [], diamond: null }
     await run_frames(1, ms)
-    return map
-  }
-  window.steps_left = () => Number(document.querySelector('#steps-left').textContent.replace(',', ''))
-  window.play_until_left = async steps => {
-    while (steps_left() > steps) await map_after(steps_left() - steps > 4 ? 100 : 20)
-  }
-  window.play_while_hurrying = async () => {
-    do await map_after(100); while (document.querySelector('[aria-pressed=true]'))
+    const painted = map
+    map = null
+    return painted
   }
   window.every_third_map = async count => {
     const maps = []
@@ -55,8 +50,8 @@ SURVEYOR = """
   }
   window.maps_to_the_end = async () => {
     const maps = []
-    while (document.querySelector('#hold')) if ((await map_after(100)).rings.length) maps.push(map)
-    return maps
+    while (document.querySelector('#hold')) maps.push(await map_after(100))
+    return maps.filter(map => map.rings.length)
   }
 }
 """
