@@ -4,6 +4,7 @@ import time
 
 from checks import run_checks
 from player import DAYS, open_game, pause, start, wait_for_button
+from surveyor import WORD_BOX
 
 # `loudness()` is the highest sample that went to the speakers in the last 0.7 seconds or so.
 MICROPHONE = """
@@ -28,7 +29,7 @@ MICROPHONE = """
 
 # Collects the words that are painted, and those that cross their canvas's edge. The close-up is
 # left out, since its mirror images go on in every direction.
-PROOFREADER = """
+PROOFREADER = WORD_BOX + """
 {
   window.painted = new Set()
   window.cut_off = new Set()
@@ -36,13 +37,9 @@ PROOFREADER = """
   for (const paint of ['fill', 'fillRect', 'stroke']) CanvasRenderingContext2D.prototype[paint] = () => {}
   CanvasRenderingContext2D.prototype.fillText = function (text, x, y) {
     if (this.canvas.id == 'close-up') return
-    const ink = this.measureText(text), { width, height } = this.canvas
-    const corners = [
-      { x: x - ink.actualBoundingBoxLeft, y: y - ink.actualBoundingBoxAscent },
-      { x: x + ink.actualBoundingBoxRight, y: y + ink.actualBoundingBoxDescent },
-    ].map(corner => this.getTransform().transformPoint(corner))
+    const [left, top, right, bottom] = box_of_words(this, text, x, y)
     painted.add(text)
-    if (corners.some(at => at.x < 0 || at.y < 0 || at.x > width || at.y > height)) cut_off.add(text)
+    if (left < 0 || top < 0 || right > this.canvas.width || bottom > this.canvas.height) cut_off.add(text)
   }
 }
 """

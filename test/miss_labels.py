@@ -4,13 +4,20 @@ import itertools
 
 from checks import run_checks
 from player import hold, hurry_through_calls, open_game, pause, start
-from surveyor import SURVEYOR, is_inside, overlap
+from surveyor import SURVEYOR, boxes_of, is_inside, overlap, step_at
 
 # The first has the smallest map that labels its near misses, and the second a wider one as low.
 SCREENS = [(584, 550), (1024, 330), (1024, 768), (1280, 720)]
 
 # After a lobby of this many steps, a meeting runs over as often as it can.
 RUNS_OVER_MOST = 2
+
+# Plays for 18 seconds, and gives every third frame's map. No width lasts less than three frames.
+MAPS_THROUGH_A_HOLD = """(async () => {
+  const maps = []
+  while (maps.length < 180) maps.push(await map_after(100))
+  return maps.filter((_, frame) => frame % 3 == 0)
+})()"""
 
 
 def grown(box, by):
@@ -33,8 +40,8 @@ def touches_diamond(box, diamond):
 
 def labeled_dots(seen):
     """Checks that the labels can be read, and gives each with the x of the dot that it's nearest to."""
-    labels = [words for words in seen["words"] if words["text"].startswith("+")]
-    others = [words["box"] for words in seen["words"] if words not in labels] + seen["backings"]
+    labels = seen["miss_labels"]
+    others = boxes_of(seen["other_words"]) + seen["ring_backings"]
     for one, other in itertools.combinations(labels, 2):
         assert not overlap(grown(one["box"], 1), other["box"]), (one, other)
 
@@ -70,8 +77,7 @@ def friday_on_step_1500(page, press, release):
 def steps_and_labels(page, screen):
     page.resize(*screen)
     seen = page.run("map_after(20)")
-    step_width = (seen["width"] * 0.93 - 20) / 2160
-    return [(round((x - 20) / step_width), text) for x, text in labeled_dots(seen)]
+    return [(step_at(seen, x, 2160), text) for x, text in labeled_dots(seen)]
 
 
 def near_misses_that_come_in_pairs_have_their_own_labels():
@@ -104,9 +110,7 @@ def every_label_can_be_read_through_a_hold():
             start(page, day, lobby=RUNS_OVER_MOST)
             hurry_through_calls(page, calls)
             page.key_down(" ")
-
-            # No width lasts less than these three frames.
-            maps = page.run("every_third_map(60)")
+            maps = page.run(MAPS_THROUGH_A_HOLD)
             page.key_up(" ")
             assert sum(len(labeled_dots(seen)) for seen in maps) > 50, (day, screen)
 

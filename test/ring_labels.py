@@ -5,20 +5,27 @@ import math
 
 from checks import run_checks
 from player import DAYS, hold, open_game, pause, play_until_left, start
-from surveyor import SURVEYOR, is_inside, overlap
+from surveyor import SURVEYOR, boxes_of, is_inside, overlap, step_at
 
 # The last is the lowest map that's wide enough to label its near misses.
 SCREENS = [(360, 550), (640, 330), (1280, 720), (639, 550)]
 
+# Plays the round out, and gives the map of each frame that has a ring.
+RINGED_MAPS_TO_THE_END = """(async () => {
+  const maps = []
+  while (document.querySelector('#hold')) maps.push(await map_after(100))
+  return maps.filter(map => map.rings.length)
+})()"""
+
 
 def labeled_rings(seen):
     """Checks that the labels can be read, and follows each one's line up to its ring."""
-    assert len(seen["rings"]) == len(seen["labels"]) == len(seen["backings"]), seen
-    others = [words["box"] for words in seen["words"]] + ([seen["diamond"]] if seen["diamond"] else [])
-    assert not any(overlap(*pair) for pair in itertools.combinations(seen["backings"], 2)), seen
+    assert len(seen["rings"]) == len(seen["ring_labels"]) == len(seen["ring_backings"]), seen
+    others = boxes_of(seen["miss_labels"] + seen["other_words"]) + ([seen["diamond"]] if seen["diamond"] else [])
+    assert not any(overlap(*pair) for pair in itertools.combinations(seen["ring_backings"], 2)), seen
     found = []
-    for label in sorted(seen["labels"], key=lambda label: label["box"]):
-        [backing] = [box for box in seen["backings"] if is_inside(label["box"], box)]
+    for label in sorted(seen["ring_labels"], key=lambda label: label["box"]):
+        [backing] = [box for box in seen["ring_backings"] if is_inside(label["box"], box)]
         assert is_inside(backing, [0, 0, seen["width"], seen["height"]]), seen
         assert not any(overlap(backing, box) for box in others), seen
         top = ((backing[0] + backing[2]) / 2, backing[1])
@@ -48,8 +55,7 @@ def each_label_is_joined_to_the_ring_on_its_step():
             for screen in SCREENS:
                 page.resize(*screen)
                 seen = page.run("map_after(20)")
-                step_width = (seen["width"] * 0.93 - 20) / length
-                found = [(text, round((x - 20) / step_width)) for text, x in labeled_rings(seen)]
+                found = [(text, step_at(seen, x, length)) for text, x in labeled_rings(seen)]
                 assert found == expected, (day, screen, found)
 
 
@@ -62,7 +68,7 @@ def every_label_can_be_read_through_a_hold_and_after_it():
             page.key_down(" ")
             maps = [page.run("map_after(100)") for _ in range(90)]
             page.key_up(" ")
-            maps += page.run("maps_to_the_end()")
+            maps += page.run(RINGED_MAPS_TO_THE_END)
             assert sum(len(labeled_rings(seen)) for seen in maps) > 50, (day, screen)
 
 

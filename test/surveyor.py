@@ -1,8 +1,21 @@
-"""Notes what the built site paints on its map."""
+"""Notes what the built site paints on its canvases. None of this comes from the code that paints."""
 
-# `map_after(ms)` runs one frame, and gives what it painted on the map. A box is its left, top,
-# right and bottom. Words come with the last solid box, and the count of lines, painted before them.
-SURVEYOR = """
+# `box_of_words` takes a context and the arguments of its `fillText`, and gives the box of their ink
+# on the canvas. A box is its left, top, right and bottom.
+WORD_BOX = """
+window.box_of_words = (pen, text, x, y, max_width = Infinity) => {
+  const ink = pen.measureText(text), squeeze = Math.min(1, max_width / ink.width)
+  return [
+    { x: x - squeeze * ink.actualBoundingBoxLeft, y: y - ink.actualBoundingBoxAscent },
+    { x: x + squeeze * ink.actualBoundingBoxRight, y: y + ink.actualBoundingBoxDescent },
+  ].map(corner => pen.getTransform().transformPoint(corner)).flatMap(at => [at.x, at.y])
+};
+"""
+
+# `map_after(ms)` runs one frame, and gives what it painted on the map. The words are sorted into
+# `ring_labels`, `miss_labels` and `other_words`. Each comes with the last solid box, and the count
+# of lines, painted before it.
+SURVEYOR = WORD_BOX + """
 {
   const pen = CanvasRenderingContext2D.prototype
   let map, under, path = {}
@@ -21,40 +34,38 @@ SURVEYOR = """
   watch('fill', function () {
     if (path.box && this.globalAlpha == 1) under = path.box
     if (this.fillStyle == '#ff7d9c') map.dots.push(path.disc)
-    if (this.fillStyle == '#9aa5c7') map.backings.push(path.box)
+    if (this.fillStyle == '#9aa5c7') map.ring_backings.push(path.box)
     if (this.fillStyle == '#ffd166' && path.points.length == 4) {
       const [top, right, bottom, left] = path.points
       map.diamond = [left[0], top[1], right[0], bottom[1]]
     }
   })
-  watch('fillText', function (text, x, y, max_width = Infinity) {
-    const ink = this.measureText(text), squeeze = Math.min(1, max_width / ink.width)
-    const box = [
-      { x: x - squeeze * ink.actualBoundingBoxLeft, y: y - ink.actualBoundingBoxAscent },
-      { x: x + squeeze * ink.actualBoundingBoxRight, y: y + ink.actualBoundingBoxDescent },
-    ].map(corner => this.getTransform().transformPoint(corner)).flatMap(at => [at.x, at.y])
-    map[/^\\d/.test(text) ? 'labels' : 'words'].push({ text, box, under, lines_before: map.lines.length })
+  watch('fillText', function (text, ...place) {
+    const kind = /^\\d/.test(text) ? 'ring_labels' : text.startsWith('+') ? 'miss_labels' : 'other_words'
+    map[kind].push({ text, box: box_of_words(this, text, ...place), under, lines_before: map.lines.length })
   })
   window.map_after = async ms => {
     const { clientWidth: width, clientHeight: height } = document.querySelector('#map')
-    map = { width, height, dots: [], rings: [], lines: [], backings: [], labels: [], words: [], diamond: null }
+    const painted = map = {
+      width, height, dots: [], rings: [], lines: [], diamond: null,
+      ring_backings: [], ring_labels: [], miss_labels: [], other_words: [],
+    }
     await run_frames(1, ms)
-    const painted = map
     map = null
     return painted
   }
-  window.every_third_map = async count => {
-    const maps = []
-    for (let frame = 0; frame < 3 * count; frame++) maps.push(await map_after(100))
-    return maps.filter((_, frame) => frame % 3 == 0)
-  }
-  window.maps_to_the_end = async () => {
-    const maps = []
-    while (document.querySelector('#hold')) maps.push(await map_after(100))
-    return maps.filter(map => map.rings.length)
-  }
 }
 """
+
+
+def step_at(seen, x, length):
+    """The step that's this far across a map, in a meeting of this length."""
+    step_width = (seen["width"] * 0.93 - 20) / length
+    return round((x - 20) / step_width)
+
+
+def boxes_of(words):
+    return [each["box"] for each in words]
 
 
 def overlap(one, other):
