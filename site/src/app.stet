@@ -1,9 +1,9 @@
 import icons { Icon }
 import ./controls
 import ./help { Help }
+import ./late_presses
 import ./panel { Panel }
 import ./pictures { CloseUp, Room, UnfoldedMap }
-import ./play
 import ./sound
 import ./week { Week }
 
@@ -12,10 +12,16 @@ with sound.Speaker = sound.WebAudio {}
 view Page() {
   <main
     class="game dark"
-    on.keydown={controls.hear_key_down(event)}
-    on.keyup={controls.hear_key_up(event)}
-    on.pointerdown={play.note_pointer_down(event.id)}
-    on.pointerup={play.note_pointer_up(event.id)}
+    on.keydown={
+      late_presses.hear_key_down(event)
+      controls.hear_key_down(event)
+    }
+    on.keyup={
+      late_presses.hear_key_up(event)
+      controls.hear_key_up(event)
+    }
+    on.pointerdown={late_presses.hear_pointer_down(event.id)}
+    on.pointerup={late_presses.hear_pointer_up(event.id)}
   >
     <header>
       <h1>"Waiting for the " <em>"Corner"</em></h1>

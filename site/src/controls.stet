@@ -1,6 +1,7 @@
 // The buttons and the keys that play the game.
 import icons { Icon }
 import widgets/shortcuts { Command, Listener }
+import ./late_presses { WayOut }
 import ./meeting { Meeting, steps_per_second }
 import ./play
 import ./sound
@@ -15,9 +16,6 @@ pub const commands: List<Command<Shortcut>> = [
 
 var listener = Listener()
 
-// During play and just after it, Space belongs to the game wherever the focus is.
-live takes_space = (play.current.phase == :running and not play.is_paused) or play.is_result_fresh
-
 fn run(shortcut: Shortcut) {
   match shortcut {
     :pause => play.toggle_pause()
@@ -26,19 +24,17 @@ fn run(shortcut: Shortcut) {
   }
 }
 
+// During play, Space is the big button wherever the focus is.
 pub fn hear_key_down(event: KeyEvent) {
-  if event.key == " " and @takes_space {
+  if event.key == " " and play.is_under_way {
     hold_with(event)
-  } else if event.repeat and event.key is " " | "Enter" {
-    // A key that's still down when the meeting ends mustn't press the button that comes next.
-    event.prevent_default()
   } else if not event.repeat and @listener.press(event, commands) is some(shortcut) {
     run(shortcut)
   }
 }
 
 pub fn hear_key_up(event: KeyEvent) {
-  if event.key == " " and @takes_space { event.prevent_default() }
+  if event.key == " " and play.is_under_way { event.prevent_default() }
   play.release(:keyboard(event.key))
 }
 
@@ -110,32 +106,20 @@ view HoldButton() {
 
 view Afterward() {
   live today = play.current.meeting
-  live is_ready = not play.is_result_fresh
+  live next_day = if play.current.phase == :cornered { @today.following() } else { none }
+  live is_ready = not late_presses.is_result_fresh
 
-  fn leave_for(day: Meeting, click: PointerEvent) {
-    if not play.was_meant_for_round(click) { play.enter(day) }
-  }
-
-  if play.current.phase == :cornered and @today.following() is some(tomorrow) {
-    <button
-      class="primary big"
-      disabled={not @is_ready}
-      autofocus={@is_ready}
-      on.click={leave_for(tomorrow, event)}
-    >
-      "Next meeting"
-    </button>
-    <button class="across" disabled={not @is_ready} on.click={leave_for(@today, event)}>
+  <WayOut
+    class="primary big"
+    disabled={not @is_ready}
+    autofocus={@is_ready}
+    on.leave={play.enter(@next_day else @today)}
+  >
+    if @next_day is none { "Try again" } else { "Next meeting" }
+  </WayOut>
+  if @next_day is not none {
+    <WayOut class="across" disabled={not @is_ready} on.leave={play.enter(@today)}>
       "Try again"
-    </button>
-  } else {
-    <button
-      class="primary big"
-      disabled={not @is_ready}
-      autofocus={@is_ready}
-      on.click={leave_for(@today, event)}
-    >
-      "Try again"
-    </button>
+    </WayOut>
   }
 }

@@ -3,6 +3,7 @@ import storage
 import ./cues { cue_for }
 import ./draw/frame { Frame }
 import ./game { Game }
+import ./late_presses
 import ./meeting { Meeting, steps_per_second }
 import ./outlook { Outlook, forecast_for }
 import ./records { Records, read_records }
@@ -30,13 +31,9 @@ var holder: Holder? = none
 // stands still for them, so that one which counts takes hold on the step that it came down on.
 var early_pointers: List<Int> = []
 
-// The pointers that came down once the result was no longer fresh, and the last to go down or up.
-var deliberate_pointers = Set<Int>()
-var latest_pointer: Int? = none
-
 // How much of the time until the next step has passed.
 var fraction = 0.0
-var seconds_since_end = 0.0
+pub var seconds_since_end = 0.0
 var seconds_open = 0.0
 
 // Nothing that happens on the page may leave a hold running through a pause, or at speed.
@@ -50,27 +47,10 @@ tested claim if not @early_pointers.is_empty() {
 
 live saved = storage.slot("records", Records {}, from_text: read_records)
 
+pub live is_under_way = @current.phase == :running and not @is_paused
 pub live bests = @saved.value
 pub live forecast = forecast_for(@current)
 pub live ahead = Outlook(@current)
-
-// A press that was meant for the game's last moment mustn't dismiss the result.
-pub live is_result_fresh = @current.is_over() and @seconds_since_end <= 1.0
-
-pub fn note_pointer_down(id: Int) {
-  @latest_pointer = id
-  if @current.is_over() and not @is_result_fresh { @deliberate_pointers.add(id) }
-}
-
-pub fn note_pointer_up(id: Int) { @latest_pointer = id }
-
-// A click comes when its press ends, but is judged by when that began. Browsers differ on the id
-// that they give a click, so it's taken from the pointer that has just come up. A key's click has
-// no count, and keys are judged as they go down.
-pub fn was_meant_for_round(click: PointerEvent) -> Bool {
-  id = @latest_pointer else return false
-  @current.is_over() and click.click_count > 0 and not @deliberate_pointers.has(id)
-}
 
 pub fn this_frame() -> Frame {
   calm = Frame { game: @current, fraction: @fraction }
@@ -86,8 +66,7 @@ pub fn enter(chosen: Meeting) {
   @is_paused = false
   @is_hurrying = false
   @early_pointers.clear()
-  @deliberate_pointers.clear()
-  @latest_pointer = none
+  late_presses.reset()
 }
 
 pub fn start() {
@@ -165,7 +144,7 @@ task pause_when_away {
 
 // A player who has scrolled down to the close-up mustn't be left to play without the room.
 task show_the_round {
-  run while @current.phase == :running and not @is_paused
+  run while @is_under_way
 
   Window.scroll("html", 0, 0)
 }

@@ -1,10 +1,10 @@
 // The calendar of meetings to choose from, with the best result in each.
+import ./late_presses { WayOut }
 import ./meeting { Meeting }
 import ./play
 import ./stars { StarRow }
 
-fn choose(day: Meeting, click: PointerEvent) {
-  if play.was_meant_for_round(click) { return }
+fn choose(day: Meeting) {
   play.enter(day)
   Window.focus("start")
 }
@@ -12,15 +12,10 @@ fn choose(day: Meeting, click: PointerEvent) {
 pub view Week() {
   <nav class="week" aria-label="The week's meetings">
     for day in Meeting.all {
-      <button
-        id={day.name}
-        aria-current={day == play.current.meeting}
-        on.click={choose(day, event)}
-        on.keydown={if event.key == "Enter" and play.is_result_fresh { event.prevent_default() }}
-      >
+      <WayOut id={day.name} aria-current={day == play.current.meeting} on.leave={choose(day)}>
         {day.day}
         <StarRow earned={play.bests.best(day).stars}/>
-      </button>
+      </WayOut>
     }
   </nav>
 }
