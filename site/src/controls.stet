@@ -1,6 +1,7 @@
 // The buttons and the keys that play the game.
 import icons { Icon }
 import widgets/shortcuts { Command, Listener }
+import ./holds
 import ./late_presses { WayOut }
 import ./meeting { Meeting, steps_per_second }
 import ./play
@@ -35,12 +36,12 @@ pub fn hear_key_down(event: KeyEvent) {
 
 pub fn hear_key_up(event: KeyEvent) {
   if event.key == " " and play.is_under_way { event.prevent_default() }
-  play.release(:keyboard(event.key))
+  holds.release(:keyboard(event.key))
 }
 
 fn hold_with(event: KeyEvent) {
   event.prevent_default()
-  if not event.repeat { play.press(:keyboard(event.key)) }
+  if not event.repeat { holds.press(:keyboard(event.key)) }
 }
 
 pub view Controls() {
@@ -92,11 +93,11 @@ view HoldButton() {
     class.held={play.current.is_held()}
     autofocus
     aria-disabled={not play.current.is_held() and not play.current.can_press()}
-    on.pointerdown={if event.button == 0 { play.press(:pointer(event.id)) }}
+    on.pointerdown={if event.button == 0 { holds.press(:pointer(event.id)) }}
     // With a handler for moves, the button hears of a release even outside its edges.
     on.pointermove={}
-    on.pointerup={play.release(:pointer(event.id))}
-    on.pointercancel={play.cancel(:pointer(event.id))}
+    on.pointerup={holds.release(:pointer(event.id))}
+    on.pointercancel={holds.cancel(:pointer(event.id))}
     on.contextmenu={event.prevent_default()}
     on.keydown.enter={hold_with(event)}
   >

@@ -2,6 +2,7 @@
 import storage
 import ./cues { cue_for }
 import ./draw/frame { Frame }
+import ./early_presses
 import ./game { Game }
 import ./late_presses
 import ./meeting { Meeting, steps_per_second }
@@ -13,37 +14,22 @@ import ./sound
 const longest_frame_ms = 100.0
 
 const hurried_speed = 5.0
-const double_click_time = 500ms
 
 // The last steps before a corner are never hurried, and the very last are in slow motion.
 const unhurried_steps = 48
 const slow_motion_steps = 8
 
-// What's holding the button down. Only that can let it go, so a stray finger or key does no harm.
-pub type Holder = pointer(id: Int) | keyboard(name: Text)
-
 pub var current = Game(:monday)
 pub var is_paused = false
 pub var is_hurrying = false
-var holder: Holder? = none
-
-// The pointers that are down, but may still turn out to be the rest of a double click. The round
-// stands still for them, so that one which counts takes hold on the step that it came down on.
-var early_pointers: List<Int> = []
 
 // How much of the time until the next step has passed.
 var fraction = 0.0
 pub var seconds_since_end = 0.0
 var seconds_open = 0.0
 
-// Nothing that happens on the page may leave a hold running through a pause, or at speed.
+// Nothing that happens on the page may leave a hold running through a pause.
 tested claim if @is_paused { @current.phase == :running and not @current.is_held() }
-tested claim if @current.is_held() { @holder is not none and not @is_hurrying }
-
-// A press that's kept waiting can still be taken up, and only stops the round for so long.
-tested claim if not @early_pointers.is_empty() {
-  sit_out_double_click.running and not @is_paused and @current.phase == :running
-}
 
 live saved = storage.slot("records", Records {}, from_text: read_records)
 
@@ -65,56 +51,27 @@ pub fn enter(chosen: Meeting) {
   @seconds_since_end = 0.0
   @is_paused = false
   @is_hurrying = false
-  @early_pointers.clear()
+  early_presses.drop_all()
   late_presses.reset()
 }
 
 pub fn start() {
   sound.prepare()
   @current.start()
-  sit_out_double_click()
+  early_presses.sit_out_double_click()
 }
 
-// The big button appears just where Start or Resume was clicked. So a pointer that comes down at
-// once counts only if it's still down when the time for a double click is up.
-action sit_out_double_click() {
-  restart if running
-
-  await sleep(double_click_time)
-
-  // It came down before any key that's holding now, so the hold is its own.
-  if @early_pointers.first() is some(id) { take_hold(:pointer(id)) }
-  @early_pointers.clear()
-}
-
-pub fn press(with_what: Holder) {
-  if @is_paused or not @current.can_press() { return }
-  if with_what is :pointer(id) and sit_out_double_click.running {
-    @early_pointers.push(id)
-  } else {
-    take_hold(with_what)
-  }
-}
-
-fn take_hold(with_what: Holder) {
+// holds.stet decides which presses and releases get this far.
+pub fn press() {
   @is_hurrying = false
-  @holder = with_what
   @current.press()
 }
 
-pub fn release(with_what: Holder) {
-  @early_pointers.retain(id => with_what != :pointer(id))
-  if @holder == with_what { @current.release() }
-}
-
-// The player didn't let go, so this is never a tap.
-pub fn cancel(with_what: Holder) {
-  @early_pointers.retain(id => with_what != :pointer(id))
-  if @holder == with_what { @current.lock() }
-}
+pub fn release() { @current.release() }
+pub fn lock() { @current.lock() }
 
 pub fn pause() {
-  @early_pointers.clear()
+  early_presses.drop_all()
   @current.lock()
   @is_paused = @current.phase == :running
 }
@@ -122,7 +79,7 @@ pub fn pause() {
 pub fn resume() {
   sound.prepare()
   @is_paused = false
-  sit_out_double_click()
+  early_presses.sit_out_double_click()
 }
 
 pub fn toggle_pause() {
@@ -166,7 +123,7 @@ fn pass_time(seconds: F64) {
     return
   }
 
-  if not @early_pointers.is_empty() { return }
+  if early_presses.is_any_waiting { return }
   @fraction += seconds * F64(steps_per_second) * speed()
   while @fraction >= 1.0 { take_step() }
 }
