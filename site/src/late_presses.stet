@@ -1,12 +1,13 @@
 // Keeps a late press from dismissing the result. A press is late if it goes down during the round
 // or in the second after it, when the player may still mean it for the big button.
+import ./clock
 import ./play
 
 // The pointers that came down once the result was no longer fresh, and the last to go down or up.
 var deliberate_pointers = Set<Int>()
 var latest_pointer: Int? = none
 
-pub live is_result_fresh = play.current.is_over() and play.seconds_since_end <= 1.0
+pub live is_result_fresh = play.current.is_over() and clock.seconds_since_end <= 1.0
 
 // A button that leaves the result, if there is one.
 pub view WayOut(children: view(), on.leave, ...button) {

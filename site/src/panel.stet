@@ -1,4 +1,5 @@
 // The words and figures beside the room.
+import ./bests
 import ./controls { Controls }
 import ./meeting { Stars, stars_for_corner, steps_per_second }
 import ./play
@@ -33,7 +34,7 @@ fn announcement() -> Text? {
 }
 
 view BestSoFar() {
-  live points = play.bests.best(play.current.meeting).points
+  live points = bests.so_far.best(play.current.meeting).points
 
   if @points > 0 {
     <p class="best">"Your best here: {@points.with_commas()} points"</p>

@@ -1,5 +1,6 @@
 // The page's canvases, and their captions.
 import browser
+import ./clock
 import ./draw/close_up { draw_close_up }
 import ./draw/map { draw_map }
 import ./draw/pen { keep_painting }
@@ -14,7 +15,7 @@ pub view Room() {
       id="room"
       role="img"
       aria-label="A shape bounces in a window that's {@shape.window_width()} by {@shape.window_height()}."
-      on.mount={await keep_painting(element, pen => draw_room(pen, play.this_frame()))}
+      on.mount={await keep_painting(element, pen => draw_room(pen, clock.this_frame()))}
     ></canvas>
     if play.is_paused { <p class="paused" role="status">"Paused"</p> }
   </div>
@@ -48,7 +49,9 @@ pub view UnfoldedMap() {
         id="map"
         role="img"
         aria-label={map_in_words()}
-        on.mount={await keep_painting(element, pen => draw_map(pen, play.this_frame(), play.ahead))}
+        on.mount={
+          await keep_painting(element, pen => draw_map(pen, clock.this_frame(), play.ahead))
+        }
       ></canvas>
     </div>
     // The forecast counts down too fast to be read aloud, but this changes only with the width.
@@ -64,7 +67,7 @@ pub view CloseUp() {
         id="close-up"
         role="img"
         aria-label="The shape's bouncing path, and the same path going straight on through mirror images of the window."
-        on.mount={await keep_painting(element, pen => draw_close_up(pen, play.this_frame()))}
+        on.mount={await keep_painting(element, pen => draw_close_up(pen, clock.this_frame()))}
       ></canvas>
     </div>
   </figure>

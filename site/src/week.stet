@@ -1,4 +1,5 @@
 // The calendar of meetings to choose from, with the best result in each.
+import ./bests
 import ./late_presses { WayOut }
 import ./meeting { Meeting }
 import ./play
@@ -14,7 +15,7 @@ pub view Week() {
     for day in Meeting.all {
       <WayOut id={day.name} aria-current={day == play.current.meeting} on.leave={choose(day)}>
         {day.day}
-        <StarRow earned={play.bests.best(day).stars}/>
+        <StarRow earned={bests.so_far.best(day).stars}/>
       </WayOut>
     }
   </nav>
