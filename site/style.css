@@ -4,18 +4,22 @@
 
 :root {
   --font-sans: ui-rounded, "Segoe UI", Helvetica, Arial, sans-serif;
+
+  /* draw/colors.stet has each of these too, by the same name. */
   --corner: #ffd166;
   --near-miss: #ff7d9c;
   --path: #5eead4;
   --call: #c4b0ff;
   --too-late: #a3a7b0;
-  --night: #0b0f1d;
+  --text: #eef1fb;
+  --quiet: #9aa5c7;
+
+  --backdrop: #0b0f1d;
   --surface: #141a2e;
   --line: #2a3352;
-  --quiet: #9aa5c7;
 }
 
-html, body, .game { background: var(--night) }
+html, body, .game { background: var(--backdrop) }
 
 /* The rows follow the screen and never the words, so nothing moves during a round. They use svh,
    which also stays the same when a phone's address bar comes and goes. */
@@ -80,7 +84,7 @@ h1 em {
   padding: 0.2em 0.9em;
   border: 2px solid var(--path);
   border-radius: 1em;
-  background: var(--night);
+  background: var(--backdrop);
   color: white;
   font-size: clamp(0.9rem, 4vmin, 1.8rem);
   font-weight: 700;
@@ -140,7 +144,7 @@ h2 { color: var(--quiet); font-size: 0.78rem; letter-spacing: 0.1em; text-transf
 
 .topline { display: flex; flex-wrap: wrap; justify-content: space-between; align-items: baseline; column-gap: 0.5em }
 .topline h2 { margin: 0 }
-.report .call { padding-inline: 0.4em; border-radius: 0.3em; background: var(--call); color: var(--night); letter-spacing: 0; text-transform: none }
+.report .call { padding-inline: 0.4em; border-radius: 0.3em; background: var(--call); color: var(--backdrop); letter-spacing: 0; text-transform: none }
 .overtime { color: var(--call); font-size: 0.85em; line-height: 1.2 }
 
 .best { margin: 0; color: var(--quiet); font-size: 0.85rem }
@@ -285,6 +289,6 @@ button { min-width: 2.5rem; min-height: 2.5rem }
   .stars { color: inherit }
   .stars > :not(.earned) { position: relative; visibility: hidden }
   .stars > :not(.earned)::before { content: "☆"; position: absolute; visibility: visible }
-  .map figcaption b { forced-color-adjust: none; border-radius: 0.2em; background: var(--night); box-shadow: 0 0 0 0.15em var(--night) }
-  .map figcaption b:not([class]) { color: #eef1fb }
+  .map figcaption b { forced-color-adjust: none; border-radius: 0.2em; background: var(--backdrop); box-shadow: 0 0 0 0.15em var(--backdrop) }
+  .map figcaption b:not([class]) { color: var(--text) }
 }

@@ -89,7 +89,7 @@ pub fn draw_corridor(pen: Pen, frame: Frame) {
     sign,
     glass_corner + Point(glass_size.x / 2.0, -17),
     12,
-    if crowd > 0 { colors.near_miss } else { colors.muted },
+    if crowd > 0 { colors.near_miss } else { colors.quiet },
   )
 }
 

@@ -19,7 +19,7 @@ pub fn draw_close_up(pen: Pen, frame: Frame) {
     draw_images(pen, tile, here)
     pen.box(Point(-1.5, -1.5), tile + 3.0, "#c5cde4")
     pen.box(Point(0, 0), tile, colors.night)
-    pen.line(bouncing_path(shape).map(point => point * unit), colors.muted, width: 1.5)
+    pen.line(bouncing_path(shape).map(point => point * unit), colors.quiet, width: 1.5)
     pen.line([here, here + frame.direction() * unit * F64(steps_shown)], colors.path, width: 3.0)
     draw_logo(pen, here, logo_unit, logo_color(shape))
   })

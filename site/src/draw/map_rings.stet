@@ -29,7 +29,7 @@ pub fn draw_rings(pen: Pen, layout: Layout, rings: [Ring], hit: Int?) {
 // The backing hides the lines that cross the row, and a wide font is squeezed to stay on it.
 fn draw_ring_label(pen: Pen, text: Str, top: Point, width: F64) {
   (corner, size) = (top - Point(width / 2.0, 0), Point(width, label_height))
-  pen.box(corner, size, colors.muted, radius: 4.0)
+  pen.box(corner, size, colors.quiet, radius: 4.0)
   pen.box(corner + Point(1, 1), size - Point(2, 2), colors.night, radius: 3.0)
   pen.label(text, top + Point(0, label_height / 2.0 + 0.5), 11, colors.text, max_width: width - 4.0)
 }
