@@ -39,8 +39,9 @@ pub type Game {
   pub readonly overruns: Int = 0,
   // The latest call, and the step that it came on.
   pub readonly latest_call: (Call, Int)? = none,
-  // The shape's steps in the lobby, less any fours. It decides the calls, so no other file sees it.
-  lobby_remainder: Int = 0,
+  // How many overruns the presenter would like, though the day may allow fewer. In the lobby it
+  // counts the shape's steps, less any fours. It decides the calls, so no other module sees it.
+  overruns_wanted: Int = 0,
 }
   claim 0 <= @adjustments_left <= 3
   claim if @edge is :pressed | :tapped { @adjustments_left > 0 and @shape.window_width() > 36 }
@@ -57,7 +58,7 @@ pub type Game {
     :cornered => @step > 0 and @shape.is_in_corner()
     :adjourned => @step == @length() and not @shape.is_in_corner()
   }
-  claim 0 <= @lobby_remainder < 4 and 0 <= @overruns <= @overruns_due()
+  claim 0 <= @overruns_wanted < 4 and 0 <= @overruns <= @overruns_due()
   claim if @is_end_final() { @overruns == @overruns_due() }
   claim if @latest_call is some((_, step)) { 1 <= step <= @step } else { @overruns == 0 }
   // No call is ever skipped, except for a corner on its own step.
@@ -108,17 +109,18 @@ pub fn Game.recent_call(self) -> Call? {
 }
 
 // How many overruns there are in all, if no corner cuts the meeting short.
-pub spec fn Game.overruns_due(self) -> Int { min(@lobby_remainder, @meeting.most_overruns) }
+pub spec fn Game.overruns_due(self) -> Int { min(@overruns_wanted, @meeting.most_overruns) }
 
 // The meeting's length once every call has been made.
 pub spec fn Game.final_length(self) -> Int { @meeting.booked + @overruns_due() * @meeting.extra }
 
 // The same round, but with no more overruns to come. Whatever looks ahead has to start from this,
-// or it would give the next call away.
+// or it would give the next call away. A call is an overrun only while the presenter wants more
+// than there have been, so in this round any call that's left is a wrap-up.
 pub fn Game.as_it_stands(self) -> Game {
-  claim identical(result, Game { ..self, lobby_remainder: @overruns })
+  claim identical(result, Game { ..self, overruns_wanted: @overruns })
 
-  Game { ..self, lobby_remainder: @overruns }
+  Game { ..self, overruns_wanted: @overruns }
 }
 
 // The player is the first watcher.
@@ -273,7 +275,7 @@ pub fn Game.advance(edit self) {
   claim @length() == old @length() + (if is_overrun { @meeting.extra } else { 0 })
   claim @is_end_final()
     == if is_overrun { @overruns == @meeting.most_overruns } else { is_call or old @is_end_final() }
-  claim @lobby_remainder == (old @lobby_remainder + (if @phase == :lobby { 1 } else { 0 })) % 4
+  claim @overruns_wanted == (old @overruns_wanted + (if @phase == :lobby { 1 } else { 0 })) % 4
 
   // Nobody loses time that they were counting on, or has the end moved without being told.
   claim if @length() != old @length() {
@@ -288,7 +290,7 @@ pub fn Game.advance(edit self) {
   (end, next_call) = (@length(), @next_call())
   @shape = @shape.next()
   if @phase == :lobby {
-    @lobby_remainder = (@lobby_remainder + 1) % 4
+    @overruns_wanted = (@overruns_wanted + 1) % 4
     return
   }
 
@@ -306,7 +308,7 @@ pub fn Game.advance(edit self) {
   }
 
   if @phase == :running and @step == next_call {
-    call: Call = if @overruns < @lobby_remainder { :overrun } else { :wrap_up }
+    call: Call = if @overruns < @overruns_wanted { :overrun } else { :wrap_up }
     if call == :overrun { @overruns += 1 }
     @latest_call = (call, @step)
   }
@@ -317,7 +319,7 @@ pub proof fn the_lobby_decides(meeting: Meeting, steps: Int) {
   require steps >= 0
 
   spec lobby = waited(Game(meeting), steps)
-  claim lobby.phase == :lobby and lobby.meeting == meeting and lobby.lobby_remainder == steps % 4
+  claim lobby.phase == :lobby and lobby.meeting == meeting and lobby.overruns_wanted == steps % 4
   claim lobby.overruns_due() == min(steps % 4, meeting.most_overruns)
 
   if steps > 0 { the_lobby_decides(meeting, steps - 1) }
