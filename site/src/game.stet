@@ -2,7 +2,8 @@
 import ./bounce { Axis, Bounce, shape_width }
 import ./meeting { Meeting, Stars, stars_for_corner }
 import ./near_miss { NearMiss, gap_of, watchers_earned }
-import ./promises { waited }
+
+part moves
 
 pub const adjustments_allowed = 3
 pub const narrowest_span = 24

@@ -1,10 +1,9 @@
 // What lies ahead in a meeting, by its end as it stands. The forecast and the map both show what's
 // worked out here.
 import ./forecast { no_corner_is_overlooked, steps_to_corner }
-import ./game { Game }
+import ./game { Game, begun, held_until, locked, pressed, waited }
 import ./near_miss { watchers_along }
 import ./orbit { after }
-import ./promises { begun, held_until, locked, pressed, waited }
 import ./rings { Ring, rings_for }
 
 // The numbers are steps from now.
