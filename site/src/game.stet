@@ -3,7 +3,7 @@ import ./bounce { Axis, Bounce, shape_width }
 import ./meeting { Meeting, Stars, stars_for_corner }
 import ./near_miss { NearMiss, gap_of, watchers_earned }
 
-part moves
+part moves, step
 
 pub const adjustments_allowed = 3
 pub const narrowest_span = 24
@@ -16,15 +16,6 @@ pub type Phase = lobby | running | cornered | adjourned
 // spent, and `wait` counts down the steps to its next. If it's let go before that first move, it's
 // `tapped`, and the hold goes on by itself until the move is made.
 pub type Edge = locked | pressed | tapped | sliding(wait: Int)
-
-pub spec fn Edge.steps_of_rest(self) -> Int {
-  if self is :sliding(wait) { wait } else { 0 }
-}
-
-// The edge could come in by one, and still not touch the shape.
-pub spec fn is_clear_of_edge(shape: Bounce) -> Bool {
-  shape.across.position + shape_width < shape.window_width() - 1
-}
 
 // What the presenter says when a sixth of the meeting is left.
 pub type Call = wrap_up | overrun
@@ -183,107 +174,9 @@ pub fn Game.lock(edit self) {
   @edge = :locked
 }
 
-// Takes one step. A corner on the meeting's very last step is still in time.
+// Takes one step. A corner on the meeting's very last step is still in time. step.stet says all
+// that a step does.
 pub fn Game.advance(edit self) {
-  spec moved = (old @shape).next()
-  spec width = old @shape.window_width()
-  spec is_near_miss = old @phase == :running and gap_of(moved) is not none
-
-  claim @meeting == old @meeting
-  claim (@phase == :lobby) == (old @phase == :lobby)
-
-  // Whatever the edge does, the shape keeps its course until the round ends.
-  claim if old @phase is :cornered | :adjourned {
-    identical(self, old self)
-  } else {
-    @shape.down == moved.down
-      and @shape.across.position == moved.across.position
-      and @shape.across.heading == moved.across.heading
-  }
-
-  claim if old @phase == :running {
-    @step == old @step + 1 and (@phase == :cornered) == moved.is_in_corner()
-  }
-
-  claim if is_near_miss { @watchers() > old @watchers() } else { @watchers() == old @watchers() }
-  claim if old @phase == :running { @watchers() == old @watchers() + watchers_earned(moved) }
-  claim if old @phase == :running and gap_of(moved) is some(gap) {
-    @near_misses == old @near_misses + [NearMiss { step: @step, gap }]
-  } else {
-    @near_misses == old @near_misses
-  }
-
-  // The edge only goes inward, only while it's held, and never touches the shape.
-  claim if @shape.window_width() != width {
-    @shape.window_width() == width - 1
-      and old @is_held()
-      and @shape.across.position == moved.across.position
-      and @shape.across.position < @shape.across.span
-  }
-
-  claim if not old @is_held() and not old @is_over() { @shape == moved and not @is_held() }
-
-  // A hold lasts as long as the round does, and a tap until it has moved the edge. The edge moves
-  // as soon as it's due and has room, and is due again after the meeting's pace.
-  claim @is_held()
-    == (old @is_held()
-      and @phase == :running
-      and (old @edge != :tapped or @shape.window_width() == width))
-  claim (@shape.window_width() != width)
-    == (old @is_held()
-      and @phase == :running
-      and old @edge.steps_of_rest() == 0
-      and width > 36
-      and is_clear_of_edge(moved))
-  claim if @is_held() {
-    @edge.steps_of_rest()
-      == if @shape.window_width() != width {
-        @meeting.pace - 1
-      } else {
-        max(old @edge.steps_of_rest() - 1, 0)
-      }
-  }
-
-  // A hold is charged only once.
-  claim (@edge == :pressed)
-    == (old @edge == :pressed and @is_held() and @shape.window_width() == width)
-  claim (@edge == :tapped)
-    == (old @edge == :tapped and @is_held() and @shape.window_width() == width)
-
-  // It can't start sliding without spending an adjustment.
-  claim if old @edge is :pressed | :tapped and @shape.window_width() != width {
-    @adjustments_left == old @adjustments_left - 1
-  } else {
-    @adjustments_left == old @adjustments_left
-      and (@edge is not :sliding(_) or old @edge is :sliding(_))
-  }
-
-  // There's a call when a sixth is left, unless the end is final or a corner comes first.
-  spec is_call = old @phase == :running
-    and not old @is_end_final()
-    and 6 * (old @steps_left() - 1) == old @length()
-    and not moved.is_in_corner()
-  spec is_overrun = is_call and old @overruns < old @overruns_due()
-  claim @latest_call
-    == if is_call {
-      some((if is_overrun { :overrun } else { :wrap_up }, @step))
-    } else {
-      old @latest_call
-    }
-
-  claim if not old @is_over() { (@fresh_call() is not none) == is_call }
-  claim @overruns == old @overruns + (if is_overrun { 1 } else { 0 })
-  claim @length() == old @length() + (if is_overrun { @meeting.extra } else { 0 })
-  claim @is_end_final()
-    == if is_overrun { @overruns == @meeting.most_overruns } else { is_call or old @is_end_final() }
-  claim @overruns_wanted == (old @overruns_wanted + (if @phase == :lobby { 1 } else { 0 })) % 4
-
-  // Nobody loses time that they were counting on, or has the end moved without being told.
-  claim if @length() != old @length() {
-    @length() > old @length() and @fresh_call() == :overrun and not old @is_end_final()
-  }
-
-  claim if old @is_end_final() { @is_end_final() }
   claim terminates
   claim never panics
 
@@ -313,17 +206,6 @@ pub fn Game.advance(edit self) {
     if call == :overrun { @overruns += 1 }
     @latest_call = (call, @step)
   }
-}
-
-// However long the lobby lasts, its steps decide the overruns.
-pub proof fn the_lobby_decides(meeting: Meeting, steps: Int) {
-  require steps >= 0
-
-  spec lobby = waited(Game(meeting), steps)
-  claim lobby.phase == :lobby and lobby.meeting == meeting and lobby.overruns_wanted == steps % 4
-  claim lobby.overruns_due() == min(steps % 4, meeting.most_overruns)
-
-  if steps > 0 { the_lobby_decides(meeting, steps - 1) }
 }
 
 // The edge waits while the shape is in its way. If it could push the shape or meet it, then a

@@ -1,7 +1,9 @@
 // What lies ahead in a meeting, by its end as it stands. The forecast and the map both show what's
 // worked out here.
 import ./forecast { no_corner_is_overlooked, steps_to_corner }
-import ./game { Game, begun, held_until, locked, pressed, waited }
+import ./game {
+  Game, a_step_moves_the_edge, a_step_moves_the_shape, begun, held_until, locked, pressed, waited,
+}
 import ./near_miss { watchers_along }
 import ./orbit { after }
 import ./rings { Ring, rings_for }
@@ -54,6 +56,8 @@ pub fn left_alone(game: Game) -> Game {
       }
     }
 
+    proof a_step_moves_the_shape(later)
+    proof a_step_moves_the_edge(later)
     later.advance()
     if later.phase == :cornered {
       proof no_corner_is_overlooked(game.shape, later.step - game.step)
