@@ -7,10 +7,6 @@ fn monday_held_until(step: Int) -> Game {
   game
 }
 
-fn corner_after_next_notch(game: Game) -> Int? {
-  corner_at_width(game, game.shape.window_width() - 1)
-}
-
 expect forecast_for(monday_held_until(8)) == :in_time(345)
 expect forecast_for(monday_held_until(24)) == :no_corner
 expect forecast_for(monday_held_until(40)) == :too_late(1015)
@@ -19,11 +15,12 @@ test "every meeting opens with no corner to come" (meeting: Meeting) {
   expect forecast_for(Game(meeting)) == :no_corner
 }
 
-test "the next notch's corner is the one that the notch then brings" {
+test "through a hold, each width brings the corner that was worked out for it just before" {
   var game = started(each(Meeting.all))
   game.press()
   while game.is_held() and not game.is_narrowest() {
-    (promised, width) = (corner_after_next_notch(game), game.shape.window_width())
+    width = game.shape.window_width()
+    promised = corner_at_width(game, width - 1)
     while game.is_held() and game.shape.window_width() == width { game.advance() }
     ending = left_alone(game)
     is_kept = ending.phase == :cornered and not game.is_over()
@@ -64,12 +61,12 @@ test "a width has no corner if the hold would strike one on the way there" {
   expect [64, 63, 62].all(width => corner_at_width(game, width) is none)
 }
 
-test "there's no next notch once the adjustments are spent" {
+test "no narrower width has a corner once the adjustments are spent" {
   var game = started(:monday)
-  expect corner_after_next_notch(game) == 353
+  expect corner_at_width(game, 65) == 353
   for step in [1, 2, 19] { hold_until(edit game, step) }
   while not game.is_over() {
-    expect corner_after_next_notch(game) is none
+    expect [1, 2, 3].all(less => corner_at_width(game, game.shape.window_width() - less) is none)
     game.advance()
   }
 }
@@ -99,7 +96,7 @@ test "three stars can be had from every place where a meeting can start, however
   loop {
     var game = copy lobby
     game.start()
-    run_until(edit game, 13)  // A mouse or a finger can't hold any sooner.
+    run_until(edit game, 13)  // The player has half a second to read the map.
     while not has_three_star_release(game, end) {
       run_until(edit game, game.step + 20)
       expect not game.is_over()
@@ -110,30 +107,30 @@ test "three stars can be had from every place where a meeting can start, however
   }
 }
 
-test "going on with a hold and pressing afresh each have their own ring" {
+test "going on with a hold and pressing afresh give the next width different corners" {
   var game = started(:wednesday)
   game.press()
   run_until(edit game, 37)
 
   // The hold's next move is on step 49, by when the shape has turned at the edge.
-  (is_afresh, notch, corner) = each((false, 49, 880), (true, 38, 814))
+  (is_afresh, next_move, corner) = each((false, 49, 880), (true, 38, 814))
   if is_afresh { game.release() }
-  expect corner_after_next_notch(game) == corner
-  hold_until(edit game, notch)
+  expect corner_at_width(game, game.shape.window_width() - 1) == corner
+  hold_until(edit game, next_move)
   run_until(edit game, 1080)
   expect (game.phase, game.step) == (Phase.cornered, corner)
 }
 
-test "however long the lobby lasts, the forecast is never and there's no ring" {
+test "however long the lobby lasts, the forecast is never" {
   var lobby = Game(each(Meeting.all))
   loop {
-    expect forecast_for(lobby) == :no_corner and corner_after_next_notch(lobby) is none
+    expect forecast_for(lobby) == :no_corner
     lobby.advance()
     if lobby.shape == lobby.meeting.opening() { break }
   }
 }
 
-test "the ring and the map don't give a call away, and follow an overrun on its very step" {
+test "the rings and the map don't give a call away, and follow an overrun on its very step" {
   // These lobbies leave the shape in the same place. The first wraps up, and the second runs over.
   var twins = [0, 1050].map(lobby => started(:thursday, lobby: lobby))
   for edit game in twins {
@@ -148,7 +145,8 @@ test "the ring and the map don't give a call away, and follow an overrun on its 
   expect Outlook(twins[0]) == Outlook(twins[1])
   expect Outlook(twins[1]).rings.is_empty() and Outlook(twins[1]).ending.step == 1200
   for edit game in twins { game.advance() }
-  expect twins.map(corner_after_next_notch) == [none, some(1284)]
+  expect twins.map(game => corner_at_width(game, game.shape.window_width() - 1))
+    == [none, some(1284)]
   expect twins.map(game => Outlook(game).rings.any(ring => ring.step == 1284)) == [false, true]
   expect twins.map(game => left_alone(game).step) == [1200, 1440]
 }

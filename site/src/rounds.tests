@@ -1,4 +1,4 @@
-// Whole rounds, played on the word of the ring and of the promised points. The figures come from a
+// Whole rounds, played on the word of a ring and of the promised points. The figures come from a
 // separate model of the game that steps the shape along.
 import test_tabs { BrowserTab, css, wait }
 import ./pixels { gold, in_room, on_clock, on_map, pink, stars_under, time_gone, time_left }
