@@ -47,6 +47,7 @@ pub fn left_alone(game: Game) -> Game {
   while later.phase == :running {
     decreases later.final_length() - later.step
 
+    invariant later.phase != :lobby and not later.is_held()
     invariant later.step >= game.step and later.shape == after(game.shape, later.step - game.step)
     invariant if not game.is_over() {
       if later.phase == :cornered {
