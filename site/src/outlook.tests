@@ -150,3 +150,26 @@ test "the rings and the map don't give a call away, and follow an overrun on its
   expect twins.map(game => Outlook(game).rings.any(ring => ring.step == 1284)) == [false, true]
   expect twins.map(game => left_alone(game).step) == [1200, 1440]
 }
+
+// A press between these two meets the shape as one on step 120 does after some other lobby, and has
+// more time left.
+test "README.md's example wins, however long the lobby lasts" {
+  set_time_limit(120s)
+  (press, reaction) = (each(0, 120), each(0, 12))
+  var lobby = Game(:monday)
+  loop {
+    var game = copy lobby
+    game.start()
+    run_until(edit game, press)
+    game.press()
+    while not game.is_over() and forecast_for(game) is not :in_time(_) { game.advance() }
+    promised = left_alone(game).payoff()
+    run_until(edit game, game.step + reaction)
+    game.release()
+    run_until(edit game, 720)
+    expect promised > 0 and game.payoff() == promised and game.adjustments_left == 2
+
+    lobby.advance()
+    if lobby.shape == lobby.meeting.opening() { break }
+  }
+}
